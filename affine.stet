@@ -1,0 +1,111 @@
+// Takes two- and three-dimensional affine transforms apart, and blends between them.
+//
+// `n` is the number of dimensions. A matrix is written row by row, and multiplies a column vector
+// on its right. Angles are in radians.
+
+pub module
+
+must only panic explicitly
+
+import ./src/algebra { matrix_by, vector_by, without_negative_zero }
+
+pub type Vector<n> = [F64; n]
+pub type Matrix<n> = [[F64; n]; n]
+
+// How large a difference is put down to noise, as a fraction of a transform's largest stretch.
+// Below 1e-12, this package's own rounding would start to decide the answers.
+pub type Tolerance = F64 where 1e-12 <= it < 1.0
+
+// This suits matrices that were computed in F64.
+pub const default_tolerance: Tolerance = 1e-9
+
+// This suits matrices that have been stored as F32, or as text with six digits.
+pub const f32_tolerance: Tolerance = 1e-5
+
+// An input holds a NaN or an infinity, or an answer is too large for an F64.
+pub data NotFinite {}
+
+NotFinite is Shown {
+  fn text(self) -> LogLine { "a number is NaN, infinite or too large for an F64" }
+}
+
+// A homogeneous matrix has perspective, or a weight of zero.
+pub data NotAffine {}
+
+NotAffine is Shown {
+  fn text(self) -> LogLine {
+    "the matrix isn't affine: its last row must be zeros and then a nonzero weight"
+  }
+}
+
+// Takes the point p to `linear * p + shift`.
+pub type Transform<n> { pub readonly linear: Matrix<n>, pub readonly shift: Vector<n> }
+  where 2 <= n <= 3
+  // This is why equal transforms have the same bits, and so get identical answers.
+  claim every i in 0..n { is_canonical(@shift[i]) }
+  claim every i in 0..n {
+    every j in 0..n { is_canonical(@linear[i][j]) }
+  }
+
+spec fn is_canonical(x: F64) -> Bool { x.is_finite() and not identical(x, -0.0) }
+
+pub fn Transform.new(linear: Matrix<n>, shift: Vector<n> = [0.0; n]) -> Transform<n>
+    fails NotFinite {
+  require 2 <= n <= 3
+
+  claim succeeds
+    == (shift.all(x => x.is_finite()) and linear.all(row => row.all(x => x.is_finite())))
+  claim if succeeds { result.linear == linear and result.shift == shift }
+
+  if not (algebra.is_finite(shift) and linear.all(row => algebra.is_finite(row))) {
+    fail NotFinite {}
+  }
+
+  Transform {
+    linear: matrix_by<n>((i, j) => without_negative_zero(linear[i][j])),
+    shift: vector_by<n>(i => without_negative_zero(shift[i])),
+  }
+}
+
+pub fn Transform.identity() -> Transform<n> {
+  require 2 <= n <= 3
+
+  Transform { linear: algebra.identity<n>(), shift: [0.0; n] }
+}
+
+// Reads a 3 by 3 or 4 by 4 matrix whose last column is the shift, and divides it by its last entry.
+pub fn Transform.from_homogeneous(
+  rows: Matrix<n + 1>,
+  tolerance: Tolerance = default_tolerance,
+) -> Transform<n> fails NotFinite | NotAffine {
+  require 2 <= n <= 3
+
+  if not rows.all(row => algebra.is_finite(row)) { fail NotFinite {} }
+  weight = rows[n][n]
+  if weight == 0.0 or rows[n][..n].any(x => x.abs() > tolerance * weight.abs()) {
+    fail NotAffine {}
+  }
+
+  Transform.new(matrix_by<n>((i, j) => rows[i][j] / weight), vector_by<n>(i => rows[i][n] / weight))
+}
+
+// Returns the 3 by 3 or 4 by 4 matrix, with the shift in its last column.
+pub fn Transform.homogeneous(self) -> Matrix<n + 1> {
+  var rows = algebra.identity<n + 1>()
+  for i in 0..n {
+    for j in 0..n { rows[i][j] = @linear[i][j] }
+    rows[i][n] = @shift[i]
+  }
+
+  rows
+}
+
+// Returns where a point goes. This is plain float arithmetic, so it can overflow.
+pub fn Transform.apply(self, point: Vector<n>) -> Vector<n> {
+  algebra.add(algebra.apply(@linear, point), @shift)
+}
+
+// Returns the transform that does this one and then `next`.
+pub fn Transform.then(self, next: Transform<n>) -> Transform<n> fails NotFinite {
+  Transform.new(algebra.multiply(next.linear, @linear), next.apply(@shift))
+}

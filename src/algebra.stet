@@ -1,0 +1,55 @@
+// Arithmetic on vectors and square matrices. It's written once for any size, so that the plane and
+// space share every algorithm.
+
+pub type Vector<n> = [F64; n]
+
+// A matrix is its rows.
+pub type Matrix<n> = [[F64; n]; n]
+
+pub inline fn vector_by<n>(component: fn(Int) -> F64) -> Vector<n> {
+  var vector = [0.0; n]
+  for i in 0..n { vector[i] = component(i) }
+  vector
+}
+
+pub inline fn matrix_by<n>(entry: fn(Int, Int) -> F64) -> Matrix<n> {
+  var matrix = [[0.0; n]; n]
+  for i in 0..n {
+    for j in 0..n { matrix[i][j] = entry(i, j) }
+  }
+
+  matrix
+}
+
+pub fn add<n>(a: Vector<n>, b: Vector<n>) -> Vector<n> { vector_by<n>(i => a[i] + b[i]) }
+
+pub fn dot<n>(a: Vector<n>, b: Vector<n>) -> F64 {
+  var sum = 0.0
+  for i in 0..n { sum += a[i] * b[i] }
+  sum
+}
+
+pub fn is_finite<n>(vector: Vector<n>) -> Bool { vector.all(x => x.is_finite()) }
+
+// 0.0 and -0.0 are equal, but functions such as atan2 tell them apart.
+pub fn without_negative_zero(x: F64) -> F64 {
+  if x == 0.0 { 0.0 } else { x }
+}
+
+pub fn identity<n>() -> Matrix<n> {
+  matrix_by<n>((i, j) => if i == j { 1.0 } else { 0.0 })
+}
+
+pub fn column<n>(matrix: Matrix<n>, j: Int) -> Vector<n> {
+  require 0 <= j < n
+
+  vector_by<n>(i => matrix[i][j])
+}
+
+pub fn apply<n>(matrix: Matrix<n>, vector: Vector<n>) -> Vector<n> {
+  vector_by<n>(i => dot(matrix[i], vector))
+}
+
+pub fn multiply<n>(a: Matrix<n>, b: Matrix<n>) -> Matrix<n> {
+  matrix_by<n>((i, j) => dot(a[i], column(b, j)))
+}

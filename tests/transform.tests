@@ -1,0 +1,46 @@
+import affine { NotAffine, NotFinite, Transform }
+
+test "a transform multiplies and then shifts" {
+  expect Transform([[1, 2], [3, 4]], [10, 20]).apply([1, 1]) == [13.0, 27.0]
+  expect Transform<3>.identity().apply([1, 2, 3]) == [1.0, 2.0, 3.0]
+}
+
+test "`then` does its receiver first" {
+  stretch = Transform([[2, 0], [0, 1]], [1, 0])
+  turn = Transform([[0, -1], [1, 0]], [0, 5])
+  expect stretch.then(turn) == Transform([[0, -1], [2, 0]], [0, 6])
+}
+
+test "a number that isn't finite is refused" {
+  bad = each(F64.nan(), F64.infinity(), -F64.infinity())
+  expect Transform([[1, 0], [bad, 1]]) fails NotFinite {}
+  expect Transform([[1, 0], [0, 1]], [0, bad]) fails NotFinite {}
+  expect Transform<2>.from_homogeneous([[1, 0, 0], [0, 1, 0], [bad, 0, 1]]) fails NotFinite {}
+  expect Transform<2>.from_homogeneous([[1, 0, 0], [0, 1, 0], [0, 0, bad]]) fails NotFinite {}
+}
+
+test "a product that overflows is refused" {
+  huge = Transform([[1e200, 0], [0, 1]])
+  expect huge.then(huge) fails NotFinite {}
+}
+
+test "a negative zero is stored as zero" {
+  transform = Transform([[1, -0.0], [0, 1]], [-0.0, 0])
+  expect transform.linear[0][1].bits() == 0 and transform.shift[0].bits() == 0
+}
+
+test "a homogeneous matrix reads back" {
+  transform = Transform([[1, 2, 3], [4, 5, 6], [7, 8, 9]], [10, 11, 12])
+  expect transform.homogeneous() == [[1, 2, 3, 10], [4, 5, 6, 11], [7, 8, 9, 12], [0, 0, 0, 1]]
+  expect Transform<3>.from_homogeneous(transform.homogeneous()) == transform
+}
+
+test "a homogeneous matrix may have a weight, and noise in its last row" {
+  transform = Transform<2>.from_homogeneous([[2, 0, 6], [0, 4, 8], [1e-17, 0, 2]])
+  expect transform == Transform([[1, 0], [0, 2]], [3, 4])
+}
+
+test "perspective and a weight of zero are refused" {
+  last_row = each([0.0, 0.001, 1.0], [0.0, 0.0, 0.0])
+  expect Transform<2>.from_homogeneous([[1, 0, 0], [0, 1, 0], last_row]) fails NotAffine {}
+}
