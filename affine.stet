@@ -8,9 +8,12 @@ pub module
 must only panic explicitly
 
 import ./src/algebra { matrix_by, vector_by, without_negative_zero }
+import ./src/rotations
 
 pub type Vector<n> = [F64; n]
 pub type Matrix<n> = [[F64; n]; n]
+pub type Rotation<n> = rotations.Rotation<n>
+pub type NotARotation = rotations.NotARotation
 
 // How large a difference is put down to noise, as a fraction of a transform's largest stretch.
 // Below 1e-12, this package's own rounding would start to decide the answers.

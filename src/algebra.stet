@@ -23,10 +23,53 @@ pub inline fn matrix_by<n>(entry: fn(Int, Int) -> F64) -> Matrix<n> {
 
 pub fn add<n>(a: Vector<n>, b: Vector<n>) -> Vector<n> { vector_by<n>(i => a[i] + b[i]) }
 
+pub fn scale<n>(vector: Vector<n>, factor: F64) -> Vector<n> {
+  vector_by<n>(i => vector[i] * factor)
+}
+
 pub fn dot<n>(a: Vector<n>, b: Vector<n>) -> F64 {
   var sum = 0.0
   for i in 0..n { sum += a[i] * b[i] }
   sum
+}
+
+pub fn largest_component<n>(vector: Vector<n>) -> F64 {
+  var largest = 0.0
+  for x in vector { largest = max(largest, x.abs()) }
+  largest
+}
+
+pub fn length<n>(vector: Vector<n>) -> F64 {
+  squared = dot(vector, vector)
+  if 1e-280 < squared < 1e280 { return squared.sqrt() }
+
+  // The squares may have overflowed or underflowed. hypot is slower, and does neither.
+  var total = 0.0
+  for x in vector { total = total.hypot(x) }
+  total
+}
+
+// The vector mustn't be zero.
+pub fn normalize<n>(vector: Vector<n>) -> Vector<n> {
+  largest = largest_component(vector)
+  scaled = vector_by<n>(i => vector[i] / largest)
+  scaled_length = length(scaled)
+  vector_by<n>(i => without_negative_zero(scaled[i] / scaled_length))
+}
+
+// Returns the axis with the highest score. Scores are at most about 1, and those that differ only
+// by rounding are a tie, which the first axis wins.
+pub fn best_axis<n>(scores: Vector<n>) -> Int {
+  require n > 0
+
+  claim 0 <= result < n
+
+  var best = 0
+  for i in 1..n {
+    if scores[i] > scores[best] + 1e-12 { best = i }
+  }
+
+  best
 }
 
 pub fn is_finite<n>(vector: Vector<n>) -> Bool { vector.all(x => x.is_finite()) }
