@@ -27,3 +27,43 @@ pub fn is_near_matrix<n>(a: [[F64; n]; n], b: [[F64; n]; n], error: F64 = 1e-13)
 
   true
 }
+
+pub fn diagonal<n>(entries: [F64; n]) -> [[F64; n]; n] {
+  var matrix = [[0.0; n]; n]
+  for i in 0..n { matrix[i][i] = entries[i] }
+  matrix
+}
+
+pub fn transpose<n>(matrix: [[F64; n]; n]) -> [[F64; n]; n] {
+  var flipped = matrix
+  for i in 0..n {
+    for j in 0..n { flipped[i][j] = matrix[j][i] }
+  }
+
+  flipped
+}
+
+pub fn product<n>(a: [[F64; n]; n], b: [[F64; n]; n]) -> [[F64; n]; n] {
+  var rows = a
+  for i in 0..n { rows[i] = image(transpose(b), a[i]) }
+  rows
+}
+
+pub fn largest_entry<n>(matrix: [[F64; n]; n]) -> F64 {
+  var largest = 0.0
+  for row in matrix {
+    for x in row { largest = max(largest, x.abs()) }
+  }
+
+  largest
+}
+
+pub fn are_orthonormal<n>(vectors: [[F64; n]]) -> Bool {
+  for i, a in vectors {
+    for j, b in vectors {
+      if not dot(a, b).is_near(if i == j { 1.0 } else { 0.0 }, 1e-13) { return false }
+    }
+  }
+
+  true
+}

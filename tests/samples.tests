@@ -1,0 +1,77 @@
+// Matrices that lean toward the hard cases: ties, exact and near flatness, and extreme sizes.
+
+import math { pi }
+import random { Rng }
+import ./plain { diagonal, product }
+
+pub fn pick(edit rng: Rng, choices: [F64]) -> F64 { choices[rng.below(choices.size)] }
+
+pub fn vector<n>(edit rng: Rng) -> [F64; n] {
+  var components = [0.0; n]
+  for edit x in components { x = 2.0 * rng.float() - 1.0 }
+  components
+}
+
+// Turns in each coordinate plane, often by no angle, a quarter turn or a half turn.
+pub fn rotation<n>(edit rng: Rng) -> [[F64; n]; n] {
+  var total = diagonal([1.0; n])
+  for i in 0..n {
+    for j in 0..i {
+      any_angle = 2.0 * pi * rng.float()
+      angle = pick(edit rng, [0.0, 1e-8, pi / 2, pi, any_angle, any_angle, any_angle])
+      var turn = diagonal([1.0; n])
+      (turn[i][i], turn[i][j]) = (angle.cos(), angle.sin())
+      (turn[j][i], turn[j][j]) = (-angle.sin(), angle.cos())
+      total = product(turn, total)
+    }
+  }
+
+  total
+}
+
+// Hides these stretches between two rotations, so that a test knows the right answer.
+pub fn with_stretches<n>(edit rng: Rng, stretches: [F64; n]) -> [[F64; n]; n] {
+  product(rotation<n>(edit rng), product(diagonal(stretches), rotation<n>(edit rng)))
+}
+
+pub fn stretches_from<n>(edit rng: Rng, choices: [F64]) -> [F64; n] {
+  var stretches = [0.0; n]
+  for edit x in stretches { x = pick(edit rng, choices) }
+  stretches
+}
+
+type Family = small_integers | uniform | near_flat | graded | any_magnitude
+
+fn matrix<n>(edit rng: Rng, family: Family) -> [[F64; n]; n] {
+  size = diagonal([pick(edit rng, [1, 1, 1, 1e-3, 1e6, 1e-290, 1e290]); n])
+  match family {
+    :small_integers => product(size, filled<n>(() => F64(rng.below(5) - 2)))
+    :uniform => product(size, filled<n>(() => rng.float() - 0.5))
+    :near_flat => {
+      stretches = stretches_from<n>(edit rng, [
+        1, 1, 1, -1, 0, 1e-5, 1e-8, 6e-10, -5e-10, 4e-10, 6e-13, -4e-13,
+      ])
+      product(size, with_stretches(edit rng, stretches))
+    }
+    :graded => filled<n>(() => F64(rng.below(3) - 1) * (0.1).powi(rng.below(14)))
+    :any_magnitude => filled<n>(() => F64(rng.below(5) - 2).ldexp(rng.below(2090) - 1074))
+  }
+}
+
+fn filled<n>(entry: fn() -> F64) -> [[F64; n]; n] {
+  var rows = [[0.0; n]; n]
+  for edit row in rows {
+    for edit x in row { x = entry() }
+  }
+
+  rows
+}
+
+pub fn matrices<n>(seed: u64) -> List<[[F64; n]; n]> {
+  var rng = random.new(seed), all = List<[[F64; n]; n]>()
+  for family in Family.all {
+    for _ in 0..8 { all.push(matrix<n>(edit rng, family)) }
+  }
+
+  all
+}
