@@ -7,8 +7,12 @@ pub module
 
 must only panic explicitly
 
+part src/flatness
+
 import ./src/algebra { matrix_by, vector_by, without_negative_zero }
+import ./src/frames
 import ./src/rotations
+import ./src/singular_values { PrincipalAxis, principal_axes }
 
 pub type Vector<n> = [F64; n]
 pub type Matrix<n> = [[F64; n]; n]

@@ -96,3 +96,22 @@ pub fn apply<n>(matrix: Matrix<n>, vector: Vector<n>) -> Vector<n> {
 pub fn multiply<n>(a: Matrix<n>, b: Matrix<n>) -> Matrix<n> {
   matrix_by<n>((i, j) => dot(a[i], column(b, j)))
 }
+
+pub fn determinant<n>(m: Matrix<n>) -> F64 {
+  require 2 <= n <= 3
+
+  if n == 2 { return m[0][0] * m[1][1] - m[0][1] * m[1][0] }
+  m[0][0] * (m[1][1] * m[2][2] - m[1][2] * m[2][1])
+    - m[0][1] * (m[1][0] * m[2][2] - m[1][2] * m[2][0])
+    + m[0][2] * (m[1][0] * m[2][1] - m[1][1] * m[2][0])
+}
+
+// Adds the matrix that takes the unit vector `input` to `output`, and all at right angles to it to
+// zero.
+pub fn add_outer_product<n>(edit matrix: Matrix<n>, output: Vector<n>, input: Vector<n>) {
+  for i in 0..n { matrix[i] = add(matrix[i], scale(input, output[i])) }
+}
+
+pub fn largest_entry<n>(matrix: Matrix<n>) -> F64 {
+  largest_component(vector_by<n>(i => largest_component(matrix[i])))
+}

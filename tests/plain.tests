@@ -67,3 +67,15 @@ pub fn are_orthonormal<n>(vectors: [[F64; n]]) -> Bool {
 
   true
 }
+
+// In space this is the rule of Sarrus.
+pub fn determinant<n>(m: [[F64; n]; n]) -> F64 {
+  if n == 2 { return m[0][0] * m[1][1] - m[1][0] * m[0][1] }
+  var sum = 0.0
+  for j in 0..n {
+    sum += m[0][j] * m[1][(j + 1) % n] * m[n - 1][(j + 2) % n]
+    sum -= m[0][j] * m[1][(j + 2) % n] * m[n - 1][(j + 1) % n]
+  }
+
+  sum
+}

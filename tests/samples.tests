@@ -75,3 +75,12 @@ pub fn matrices<n>(seed: u64) -> List<[[F64; n]; n]> {
 
   all
 }
+
+// Every matrix whose entries are -1, 0 or 1. Schoolbook arithmetic on these is exact.
+pub fn every_sign_matrix<n>() -> List<[[F64; n]; n]> {
+  List.filled_by((3).pow(n * n), code => {
+    var rows = [[0.0; n]; n]
+    for at in 0..n * n { rows[at / n][at % n] = F64(code / (3).pow(at) % 3 - 1) }
+    rows
+  })
+}

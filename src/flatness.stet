@@ -1,0 +1,73 @@
+// Decides which directions a transform keeps, and whether it mirrors. The other parts ask here, so
+// that they all agree about what's flat.
+
+part of affine
+
+pub type Handedness = unmirrored | mirrored | flat
+
+// Each list holds unit vectors at right angles, one for each dimension that's lost.
+pub data Flattening<n> {
+  // Moving a point along one of these doesn't change where it lands.
+  lost: List<Vector<n>>,
+  // These are at right angles to the plane, line or point that everything lands on.
+  normals: List<Vector<n>>,
+}
+
+pub fn Transform.handedness(self, tolerance: Tolerance = default_tolerance) -> Handedness {
+  @analyze(tolerance).handedness()
+}
+
+// Returns none unless the transform is flat. A direction is lost if its stretch is at most half the
+// tolerance times the largest stretch.
+pub fn Transform.flattening(self, tolerance: Tolerance = default_tolerance) -> Flattening<n>? {
+  @analyze(tolerance).flattening()
+}
+
+// A linear map, divided by 2^exponent so that its largest entry is near 1 and nothing overflows.
+type Analysis<n> {
+  scaled: Matrix<n>,
+  exponent: Int,
+  kept: List<PrincipalAxis<n>>,
+  negligible_stretch: F64,
+} where 2 <= n <= 3
+
+fn Transform.analyze(self, tolerance: Tolerance) -> Analysis<n> {
+  (_, exponent) = algebra.largest_entry(@linear).frexp()
+  scaled = matrix_by<n>((i, j) => @linear[i][j].ldexp(-exponent))
+  axes = principal_axes(scaled)
+  largest_stretch = axes.first()?.stretch else 0.0
+
+  // Factors leave out what's lost. Spending only half the tolerance on that leaves room for their
+  // other errors.
+  negligible_stretch = largest_stretch * tolerance / 2.0
+  kept = axes.filter(axis => axis.stretch > negligible_stretch)
+  Analysis { scaled, exponent, kept, negligible_stretch }
+}
+
+fn Analysis.is_flat(self) -> Bool { @kept.size < n }
+
+fn Analysis.handedness(self) -> Handedness {
+  if @is_flat() { return :flat }
+
+  // Rounding can flip the sign of a thin matrix's own determinant, but this one is 1 or -1.
+  if algebra.determinant(@without_stretch()) < 0.0 { :mirrored } else { :unmirrored }
+}
+
+// Returns the map with each kept stretch set to 1.
+fn Analysis.without_stretch(self) -> Matrix<n> {
+  var matrix = [[0.0; n]; n]
+  for axis in @kept {
+    algebra.add_outer_product(edit matrix, axis.output, axis.input)
+  }
+
+  matrix
+}
+
+fn Analysis.flattening(self) -> Flattening<n>? {
+  if not @is_flat() { return none }
+  Flattening { lost: frames.complement(@inputs()), normals: frames.complement(@outputs()) }
+}
+
+fn Analysis.inputs(self) -> List<Vector<n>> { @kept.map(axis => axis.input) }
+
+fn Analysis.outputs(self) -> List<Vector<n>> { @kept.map(axis => axis.output) }
