@@ -1,0 +1,51 @@
+// Names the simplest class that a transform belongs to.
+
+part of affine
+
+// Up to `general`, each class contains all of those before it. From `isometry` on, they hold
+// mirrored transforms too, which `handedness` tells apart.
+pub table Class | description: Str {
+  identity      | "changes nothing"
+  translation   | "only shifts"
+  rigid         | "rotates and shifts"
+  isometry      | "keeps distances"
+  similarity    | "keeps angles"
+  shear_free    | "keeps the axes at right angles"
+  general       | "keeps parallel lines parallel"
+  flat          | "loses a dimension or more"
+}
+
+// A shift has no scale of its own, so it counts as none if its length is at most the tolerance.
+pub fn Transform.classify(self, tolerance: Tolerance = default_tolerance) -> Class {
+  analysis = @analyze(tolerance)
+  if analysis.is_flat() { return :flat }
+
+  largest = analysis.kept[0].stretch
+  smallest = analysis.kept[n - 1].stretch
+  if [largest, smallest].all(stretch => stretch.ldexp(analysis.exponent).is_near(1.0, tolerance)) {
+    if analysis.handedness() == :mirrored { return :isometry }
+    if algebra.largest_entry(@displacement()) > tolerance { return :rigid }
+    return if algebra.length(@shift) > tolerance { :translation } else { :identity }
+  }
+
+  if largest - smallest <= tolerance * largest { return :similarity }
+  if has_perpendicular_columns(analysis.scaled, tolerance) { :shear_free } else { :general }
+}
+
+// Returns the matrix that says how far the linear map moves each point.
+fn Transform.displacement(self) -> Matrix<n> {
+  matrix_by<n>((i, j) => if i == j { @linear[i][j] - 1.0 } else { @linear[i][j] })
+}
+
+fn has_perpendicular_columns<n>(matrix: Matrix<n>, tolerance: F64) -> Bool {
+  for i in 0..n {
+    for j in 0..i {
+      (a, b) = (algebra.column(matrix, i), algebra.column(matrix, j))
+      if algebra.dot(a, b).abs() > tolerance * algebra.length(a) * algebra.length(b) {
+        return false
+      }
+    }
+  }
+
+  true
+}

@@ -1,0 +1,50 @@
+import affine { Class, Matrix, Transform, Vector }
+import random { Rng }
+import ./plain { diagonal, product }
+import ./samples
+
+fn class_of(linear: Matrix<2>, shift: Vector<2>) -> Class { Transform(linear, shift).classify() }
+
+test class_of {
+  [[1, 0], [0, 1]], [0, 0]                          => :identity
+  [[1, 1e-15], [0, 1]], [1e-15, 0]                  => :identity
+  [[1, 0], [0, 1]], [0, 1e-8]                       => :translation
+  [[1, -1e-8], [1e-8, 1]], [0, 0]                   => :rigid
+  [[-1, 0], [0, -1]], [1, 2]                        => :rigid
+  [[0, 1], [1, 0]], [0, 0]                          => :isometry
+  [[3, 4], [4, -3]], [0, 0]                         => :similarity
+  [[1.7e308, -1.7e308], [1.7e308, 1.7e308]], [0, 0] => :similarity
+  [[5e-324, 0], [0, 5e-324]], [0, 0]                => :similarity
+  [[0, -2], [1, 0]], [0, 0]                         => :shear_free
+  [[1, 1e-8], [0, 1]], [0, 0]                       => :general
+  [[2, 1], [1, 2]], [0, 0]                          => :general
+  [[1, 2], [2, 4]], [0, 0]                          => :flat
+  [[0, 0], [0, 0]], [1, 2]                          => :flat
+}
+
+test "the class survives a rotation, and storage as F32" (seed: u64) {
+  var rng = random.new(seed)
+  rotation = samples.rotation<3>(edit rng)
+  cases: List<(Matrix<3>, Class)> = [
+    (plain.transpose(rotation), :translation),
+    (product(diagonal([-1.0, -1.0, 1.0]), plain.transpose(rotation)), :rigid),
+    (diagonal([-1.0, -1.0, -1.0]), :isometry),
+    (diagonal([40.0, 40.0, 40.0]), :similarity),
+    (diagonal([1.0, 0.01, -1.0]), :shear_free),
+    ([[1, 0, 0], [0, 1, 0.001], [0, 0, 1]], :general),
+    ([[1, 2, 3], [4, 5, 6], [7, 8, 9]], :flat),
+  ]
+  for (matrix, class) in cases {
+    rotated = product(rotation, matrix)
+    expect Transform(rotated, [1, 2, 3]).classify() == class
+    expect Transform(through_f32(rotated), [1, 2, 3]).classify(affine.f32_tolerance) == class
+  }
+}
+
+fn through_f32(take matrix: Matrix<3>) -> Matrix<3> {
+  for edit row in matrix {
+    for edit x in row { x = F64(F32(x)) }
+  }
+
+  matrix
+}
