@@ -83,6 +83,8 @@ pub fn identity<n>() -> Matrix<n> {
   matrix_by<n>((i, j) => if i == j { 1.0 } else { 0.0 })
 }
 
+pub fn transpose<n>(matrix: Matrix<n>) -> Matrix<n> { matrix_by<n>((i, j) => matrix[j][i]) }
+
 pub fn column<n>(matrix: Matrix<n>, j: Int) -> Vector<n> {
   require 0 <= j < n
 

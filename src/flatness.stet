@@ -71,3 +71,10 @@ fn Analysis.flattening(self) -> Flattening<n>? {
 fn Analysis.inputs(self) -> List<Vector<n>> { @kept.map(axis => axis.input) }
 
 fn Analysis.outputs(self) -> List<Vector<n>> { @kept.map(axis => axis.output) }
+
+// Returns stretches to the transform's own scale.
+fn Analysis.unscale(self, stretches: Vector<n>) -> Vector<n> {
+  unscaled = vector_by<n>(i => without_negative_zero(stretches[i].ldexp(@exponent)))
+  if not algebra.is_finite(unscaled) { fail NotFinite {} }
+  unscaled
+}

@@ -79,3 +79,35 @@ pub fn determinant<n>(m: [[F64; n]; n]) -> F64 {
 
   sum
 }
+
+pub fn is_rotation<n>(matrix: [[F64; n]; n]) -> Bool {
+  are_orthonormal(matrix) and determinant(matrix) > 0.0
+}
+
+// Squaring the matrix's Gram matrix again and again leaves only its most stretched direction.
+pub fn largest_stretch<n>(matrix: [[F64; n]; n]) -> F64 {
+  if largest_entry(matrix) == 0.0 { return 0.0 }
+  unit = rescaled(matrix)
+  var power = product(transpose(unit), unit)
+  for _ in 0..12 { power = rescaled(product(power, power)) }
+  direction = power.max_by(row => dot(row, row)) else panic("a matrix has rows")
+  moved = image(unit, direction)
+  largest_entry(matrix) * (dot(moved, moved) / dot(direction, direction)).sqrt()
+}
+
+// Divides a matrix by its largest entry, unless it's zero.
+pub fn rescaled<n>(take matrix: [[F64; n]; n]) -> [[F64; n]; n] {
+  largest = largest_entry(matrix)
+  if largest == 0.0 { return matrix }
+  for edit row in matrix {
+    for edit x in row { x /= largest }
+  }
+
+  matrix
+}
+
+// Whether each entry is within the tolerance times the largest stretch. The 1e-322 is for subnormal
+// numbers, which are spaced 5e-324 apart however small they are.
+pub fn is_restored<n>(restored: [[F64; n]; n], original: [[F64; n]; n], tolerance: F64) -> Bool {
+  is_near_matrix(restored, original, tolerance * largest_stretch(original) + 1e-322)
+}

@@ -1,0 +1,72 @@
+// The polar decomposition, whose rotation is the nearest one to the transform.
+
+part of affine
+
+pub type Axis = x | y | z
+
+// A point is stretched, reflected, rotated and shifted, in that order.
+pub data Polar<n> {
+  shift: Vector<n>,
+  rotation: Rotation<n>,
+  // The coordinate that's negated, if the transform is mirrored.
+  reflection: Axis?,
+  // This is symmetric, and reverses no direction.
+  stretch: Matrix<n>,
+  // What a flat transform lost. `compose` doesn't read it.
+  flattening: Flattening<n>? = none,
+}
+
+// Fails only if a stretch is too large for an F64.
+pub fn Transform.polar(self, tolerance: Tolerance = default_tolerance) -> Polar<n> fails NotFinite {
+  analysis = @analyze(tolerance)
+  (rotation, reflection) = split_reflection(analysis.orientation(algebra.identity<n>()))
+  Polar {
+    shift: @shift,
+    rotation,
+    reflection,
+    stretch: analysis.symmetric_stretch(),
+    flattening: analysis.flattening(),
+  }
+}
+
+// Multiplies the factors together.
+pub fn Polar.compose(self) -> Transform<n> fails NotFinite {
+  require 2 <= n <= 3
+
+  Transform.new(algebra.multiply(reflect(@rotation.matrix, @reflection), @stretch), @shift)
+}
+
+// Returns the polar rotation and reflection as one matrix. A flat map has many, and gets the
+// nearest to `reference` of those that share its handedness.
+fn Analysis.orientation(self, reference: Matrix<n>) -> Matrix<n> {
+  frames.orthogonal_map(@inputs(), @outputs(), reference)
+}
+
+fn Analysis.symmetric_stretch(self) -> Matrix<n> {
+  var sum = [[0.0; n]; n]
+  for axis in @kept {
+    algebra.add_outer_product(edit sum, algebra.scale(axis.input, axis.stretch), axis.input)
+  }
+
+  // The two triangles were rounded differently, so only one is used.
+  var stretch = matrix_by<n>((i, j) => sum[min(i, j)][max(i, j)])
+  for edit row in stretch { row = @unscale(row) }
+  stretch
+}
+
+// Any axis can carry an orthogonal matrix's reflection. The one that it reverses most leaves the
+// smallest rotation, so that a plain flip of y comes back as just that.
+fn split_reflection<n>(orientation: Matrix<n>) -> (Rotation<n>, Axis?) {
+  require 2 <= n <= 3
+
+  if algebra.determinant(orientation) > 0.0 { return (rotations.from_matrix(orientation), none) }
+  axis = Axis.all[algebra.best_axis(vector_by<n>(i => -orientation[i][i]))]
+  (rotations.from_matrix(reflect(orientation, axis)), axis)
+}
+
+// Returns the map that reflects first, and then applies the matrix. The plane lies at z = 0, so
+// negating z leaves it alone.
+fn reflect<n>(matrix: Matrix<n>, reflection: Axis?) -> Matrix<n> {
+  axis = reflection else return matrix
+  matrix_by<n>((i, j) => if j == Int(axis) { -matrix[i][j] } else { matrix[i][j] })
+}

@@ -1,0 +1,80 @@
+import affine { Axis, Matrix, NotFinite, Tolerance, Transform }
+import math { pi }
+import random
+import ./plain { diagonal, image, is_near_matrix }
+import ./samples
+
+test "a shear is a rotation after a symmetric stretch" {
+  polar = Transform([[1, 1.5], [0, 1]], [7, 8]).polar()
+  expect is_near_matrix(polar.rotation.matrix, [[0.8, 0.6], [-0.6, 0.8]])
+  expect is_near_matrix(polar.stretch, [[0.8, 0.6], [0.6, 1.7]])
+  expect polar.shift == [7, 8] and polar.reflection is none and polar.flattening is none
+}
+
+test "a flipped axis comes back as that reflection, with no rotation" {
+  axis = each(Axis.all)
+  var scales = [2.0, 3.0, 4.0]
+  scales[Int(axis)] *= -1.0
+  polar = Transform(diagonal(scales)).polar()
+  expect polar.reflection == axis and polar.rotation.angle() == 0.0
+  expect polar.stretch == diagonal([2.0, 3.0, 4.0])
+}
+
+test "when the axes tie, x is reflected" {
+  expect Transform([[0, 1], [1, 0]]).polar().reflection == :x
+  expect Transform(diagonal([-1.0, -1.0, -1.0])).polar().reflection == :x
+}
+
+test "a flat transform gets the smallest rotation, and no reflection" {
+  expect Transform([[0.0; 3]; 3]).polar().rotation.angle() == 0.0
+  expect Transform([[1.0; 3]; 3]).polar().rotation.angle() < 1e-15
+  reversed = Transform(diagonal([-2.0, 0.0, 0.0])).polar()
+  expect reversed.reflection is none and reversed.rotation.angle() == pi
+}
+
+test "a transform that keeps one line turns it the short way" (seed: u64) {
+  var rng = random.new(seed)
+  (from, to) = (samples.rotation<3>(edit rng)[0], samples.rotation<3>(edit rng)[0])
+  angle = Transform(plain.product(diagonal(to), [from; 3])).polar().rotation.angle()
+  expect angle.cos().is_near(plain.dot(from, to), 1e-13)
+}
+
+test "only a stretch that doesn't fit is refused" {
+  huge = F64.max_value()
+  expect Transform(diagonal([huge, huge])).polar().compose().linear == diagonal([huge, huge])
+  expect Transform([[huge, -huge], [huge, huge]]).polar() fails NotFinite {}
+}
+
+test "every sign matrix has a polar decomposition" {
+  for matrix in samples.every_sign_matrix<2>() { expect_polar(matrix, 1e-12) }
+  for matrix in samples.every_sign_matrix<3>() { expect_polar(matrix, 1e-12) }
+}
+
+test "hard matrices have a polar decomposition" (seed: u64) {
+  for tolerance in [1e-12, 1e-9, 0.5] {
+    for matrix in samples.matrices<2>(seed) { expect_polar(matrix, tolerance) }
+    for matrix in samples.matrices<3>(seed) { expect_polar(matrix, tolerance) }
+  }
+}
+
+fn expect_polar<n>(matrix: Matrix<n>, tolerance: Tolerance) {
+  transform = Transform(matrix, matrix[0])
+  polar = transform.polar(tolerance)
+  restored = polar.compose()
+  expect plain.is_restored(restored.linear, matrix, tolerance) and restored.shift == transform.shift
+  expect plain.is_rotation(polar.rotation.matrix)
+  expect (polar.reflection is not none) == (transform.handedness(tolerance) == :mirrored)
+  expect polar.flattening == transform.flattening(tolerance)
+  expect polar.stretch == plain.transpose(polar.stretch)
+  expect reverses_no_direction(plain.rescaled(polar.stretch))
+}
+
+// Sylvester's criterion: no principal minor is negative.
+fn reverses_no_direction<n>(m: Matrix<n>) -> Bool {
+  for i in 0..n {
+    j = (i + 1) % n
+    if m[i][i] < 0.0 or m[i][i] * m[j][j] - m[i][j] * m[j][i] < -1e-14 { return false }
+  }
+
+  plain.determinant(m) >= -1e-14
+}
