@@ -23,10 +23,13 @@ pub fn Transform.flattening(self, tolerance: Tolerance = default_tolerance) -> F
   @analyze(tolerance).flattening()
 }
 
+// The range that `frexp` promises.
+type Exponent = Int where -1100 <= it <= 1100
+
 // A linear map, divided by 2^exponent so that its largest entry is near 1 and nothing overflows.
 type Analysis<n> {
   scaled: Matrix<n>,
-  exponent: Int,
+  exponent: Exponent,
   kept: List<PrincipalAxis<n>>,
   negligible_stretch: F64,
 } where 2 <= n <= 3
@@ -72,9 +75,9 @@ fn Analysis.inputs(self) -> List<Vector<n>> { @kept.map(axis => axis.input) }
 
 fn Analysis.outputs(self) -> List<Vector<n>> { @kept.map(axis => axis.output) }
 
-// Returns stretches to the transform's own scale.
-fn Analysis.unscale(self, stretches: Vector<n>) -> Vector<n> {
-  unscaled = vector_by<n>(i => without_negative_zero(stretches[i].ldexp(@exponent)))
-  if not algebra.is_finite(unscaled) { fail NotFinite {} }
-  unscaled
+// Returns a stretch to the transform's own scale.
+fn Analysis.unscale(self, stretch: F64) -> F64 {
+  unscaled = stretch.ldexp(@exponent)
+  if not unscaled.is_finite() { fail NotFinite {} }
+  without_negative_zero(unscaled)
 }

@@ -50,7 +50,10 @@ fn Analysis.symmetric_stretch(self) -> Matrix<n> {
 
   // The two triangles were rounded differently, so only one is used.
   var stretch = matrix_by<n>((i, j) => sum[min(i, j)][max(i, j)])
-  for edit row in stretch { row = @unscale(row) }
+  for edit row in stretch {
+    for edit entry in row { entry = @unscale(entry) }
+  }
+
   stretch
 }
 

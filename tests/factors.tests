@@ -1,0 +1,101 @@
+import affine { Factors, Matrix, NotFinite, Rotation, Tolerance, Transform }
+import math { pi }
+import random
+import ./plain { diagonal, is_near, is_near_matrix }
+import ./samples
+
+test "round numbers come back exactly" {
+  factors = Transform([[0, -3], [2, 1]], [5, 6]).factors()
+  expect factors.shift == [5, 6] and factors.rotation.angle() == pi / 2
+  expect factors.stretch == [2, 3] and factors.shear == [0.5]
+  expect factors.reflection is none and factors.flattening is none
+}
+
+test "the shears are xy, xz and yz, and come before the stretch and the reflection" {
+  factors = Transform([[2, 2, 4], [0, -3, -9], [0, 0, 4]]).factors()
+  expect factors.stretch == [2, 3, 4] and factors.shear == [1, 2, 3]
+  expect factors.reflection == :y and factors.rotation.angle() == 0.0
+}
+
+test "two flipped axes are a half turn" {
+  factors = Transform([[-1, 0], [-0.0, -1]]).factors()
+  expect factors.reflection is none and factors.rotation.angle() == pi
+}
+
+test "edited factors make a new transform" {
+  var factors = Transform([[2, 1], [0, -3]]).factors()
+  factors.reflection = none
+  factors.shear = [0]
+  expect factors.compose() == Transform([[2, 0], [0, 3]])
+  factors.stretch[0] = F64.nan()
+  expect factors.compose() fails NotFinite {}
+}
+
+test "a scale of zero isn't given a rotation" {
+  scales = [each(0.0, 2.0), each(0.0, 3.0), each(0.0, 4.0)]
+  factors = Transform(diagonal(scales)).factors()
+  expect factors.stretch == scales
+    and factors.shear == [0, 0, 0]
+    and factors.rotation.angle() == 0.0
+}
+
+test "a slanting projection is a shear and then a stretch of zero" {
+  factors = Transform([[1, 1], [0, 0]]).factors()
+  expect factors.stretch == [1, 0] and factors.shear == [1] and factors.rotation.angle() == 0.0
+}
+
+test "only a stretch that doesn't fit is refused" {
+  huge = F64.max_value()
+  expect Transform(diagonal([huge, huge])).factors().compose().linear == diagonal([huge, huge])
+  expect Transform([[huge, -huge], [huge, huge]]).factors() fails NotFinite {}
+}
+
+test "a stretch that nearly underflows still restores the matrix" {
+  matrix = [[1000.0, 999.0, 0.0], [1001.0, 1000.0, 900.0], [0.0, 0.0, 900.0]]
+  expect_factored(plain.product(diagonal([each(5e-324, 1e-320, 1e-315); 3]), matrix), 1e-12)
+}
+
+test "the values that a transform was built from come back" (seed: u64) {
+  var rng = random.new(seed)
+  built = Factors<3> {
+    shift: samples.vector<3>(edit rng),
+    rotation: Rotation<3>.from_quaternion(samples.vector<4>(edit rng)),
+    reflection: none,
+    stretch: samples.stretches_from<3>(edit rng, [0.25, 1, 3]),
+    shear: samples.vector<3>(edit rng),
+  }
+
+  found = built.compose().factors()
+  expect found.shift == built.shift and found.reflection is none
+  expect is_near_matrix(found.rotation.matrix, built.rotation.matrix)
+  expect is_near(found.stretch, built.stretch) and is_near(found.shear, built.shear)
+}
+
+test "the factors of every sign matrix restore it" {
+  for matrix in samples.every_sign_matrix<2>() { expect_factored(matrix, 1e-12) }
+  for matrix in samples.every_sign_matrix<3>() { expect_factored(matrix, 1e-12) }
+}
+
+test "the factors of hard matrices restore them" (seed: u64) {
+  for tolerance in [1e-12, 1e-9, 0.5] {
+    for matrix in samples.matrices<2>(seed) { expect_factored(matrix, tolerance) }
+    for matrix in samples.matrices<3>(seed) { expect_factored(matrix, tolerance) }
+  }
+}
+
+fn expect_factored<n>(matrix: Matrix<n>, tolerance: Tolerance) {
+  transform = Transform(matrix, matrix[0])
+  factors = transform.factors(tolerance)
+  expect plain.is_rotation(factors.rotation.matrix)
+  expect (factors.reflection is not none) == (transform.handedness(tolerance) == :mirrored)
+  expect factors.flattening == transform.flattening(tolerance)
+
+  lost_count = factors.flattening?.lost.size else 0
+  expect factors.stretch.count(stretch => stretch == 0.0) == lost_count
+  expect factors.stretch.all(stretch => stretch >= 0.0)
+
+  // Unless something was lost, only rounding separates the two.
+  restored = factors.compose()
+  expect plain.is_restored(restored.linear, matrix, if lost_count == 0 { 1e-14 } else { tolerance })
+  expect restored.shift == transform.shift
+}
