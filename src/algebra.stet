@@ -27,6 +27,11 @@ pub fn scale<n>(vector: Vector<n>, factor: F64) -> Vector<n> {
   vector_by<n>(i => vector[i] * factor)
 }
 
+// Goes the fraction t of the way from a to b. A component that they share stays exactly as it is.
+pub fn mix<n>(a: Vector<n>, b: Vector<n>, t: F64) -> Vector<n> {
+  vector_by<n>(i => if a[i] == b[i] { a[i] } else { (1.0 - t) * a[i] + t * b[i] })
+}
+
 pub fn dot<n>(a: Vector<n>, b: Vector<n>) -> F64 {
   var sum = 0.0
   for i in 0..n { sum += a[i] * b[i] }

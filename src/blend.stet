@@ -1,0 +1,109 @@
+// Blends two transforms by their polar factors. The rotation turns the short way at a steady rate,
+// and the stretch and the shift change linearly. An average of two stretches is never thinner than
+// the thinner of them, which is why nothing collapses.
+
+part of affine
+
+// One end of a blend is mirrored and the other isn't.
+pub data OppositeHandedness {}
+
+OppositeHandedness is Shown {
+  fn text(self) -> LogLine {
+    "a blend between a mirrored and an unmirrored transform would pass through a flat one"
+  }
+}
+
+// A blend isn't extended past its ends, where a stretch could shrink to zero and turn inside out.
+pub data FractionOutOfRange { fraction: F64 }
+
+FractionOutOfRange is Shown {
+  fn text(self) -> LogLine {
+    "a blend runs from 0 to 1, and has no transform at {@fraction}"
+  }
+}
+
+// Make one for each pair of keyframes, and call `at` for each frame.
+pub type Blend<n> {
+  pub readonly start: Transform<n>,
+  pub readonly end: Transform<n>,
+  motion: Motion<n>,
+} where 2 <= n <= 3
+
+// How a blend's linear map changes. It stretches, orients as the start does, and makes part of the
+// turn.
+type Motion<n> {
+  start_stretch: Matrix<n>,
+  end_stretch: Matrix<n>,
+  start_orientation: Matrix<n>,
+  turn_axis: Vector<3>,
+  turn_angle: F64,
+} where 2 <= n <= 3
+
+// A flat end is neither mirrored nor unmirrored, so it blends with anything.
+pub fn Blend.new(
+  start: Transform<n>,
+  end: Transform<n>,
+  tolerance: Tolerance = default_tolerance,
+) -> Blend<n> fails OppositeHandedness {
+  spec hands = (start.handedness(tolerance), end.handedness(tolerance))
+
+  claim fails == (hands is (:mirrored, :unmirrored) | (:unmirrored, :mirrored))
+  claim if succeeds {
+    identical(result.start, start) and identical(result.end, end)
+  }
+
+  (from, to) = (start.analyze(tolerance), end.analyze(tolerance))
+  if not from.is_flat() and not to.is_flat() and from.handedness() != to.handedness() {
+    fail OppositeHandedness {}
+  }
+
+  Blend { start, end, motion: motion_between(from, to) }
+}
+
+// Returns the transform that's `fraction` of the way along. It fails with NotFinite only if a
+// stretch is too large for an F64.
+pub fn Blend.at(self, fraction: F64) -> Transform<n> fails FractionOutOfRange | NotFinite {
+  claim if fraction == 0.0 { succeeds and identical(result, @start) }
+  claim if fraction == 1.0 { succeeds and identical(result, @end) }
+  claim (fails FractionOutOfRange) == not (0.0 <= fraction <= 1.0)
+
+  if not (0.0 <= fraction <= 1.0) { fail FractionOutOfRange { fraction } }
+  if fraction == 0.0 { return @start }
+  if fraction == 1.0 { return @end }
+
+  // Rounding would make a pose that's held jitter.
+  linear = if @start.linear == @end.linear { @start.linear } else { @motion.at(fraction) }
+  Transform.new(linear, algebra.mix(@start.shift, @end.shift, fraction))
+}
+
+fn motion_between<n>(start: Analysis<n>, end: Analysis<n>) -> Motion<n> {
+  // A flat end has a choice of orientations, and follows the end that has less choice.
+  leader = if start.kept.size >= end.kept.size { start } else { end }
+  reference = leader.orientation(algebra.identity<n>())
+  (from, to) = (start.orientation(reference), end.orientation(reference))
+  turn = rotations.from_matrix(algebra.multiply(to, algebra.transpose(from)))
+  Motion {
+    start_stretch: start.without_orientation(from),
+    end_stretch: end.without_orientation(to),
+    start_orientation: from,
+    turn_axis: turn.axis(),
+    turn_angle: turn.angle(),
+  }
+}
+
+// Unlike `symmetric_stretch`, this keeps the little that's left of a lost direction, so that a
+// blend doesn't jump as it leaves an end that's nearly flat.
+fn Analysis.without_orientation(self, orientation: Matrix<n>) -> Matrix<n> {
+  stretch = algebra.multiply(algebra.transpose(orientation), @scaled)
+  matrix_by<n>((i, j) => stretch[i][j].ldexp(@exponent))
+}
+
+fn Motion.at(self, fraction: F64) -> Matrix<n> {
+  var stretch = @start_stretch
+  for i in 0..n {
+    stretch[i] = algebra.mix(stretch[i], @end_stretch[i], fraction)
+  }
+
+  turn = rotations.matrix_about<n>(@turn_axis, @turn_angle * fraction)
+  algebra.multiply(algebra.multiply(turn, @start_orientation), stretch)
+}
