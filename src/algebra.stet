@@ -23,6 +23,8 @@ pub inline fn matrix_by<n>(entry: fn(Int, Int) -> F64) -> Matrix<n> {
 
 pub fn add<n>(a: Vector<n>, b: Vector<n>) -> Vector<n> { vector_by<n>(i => a[i] + b[i]) }
 
+pub fn subtract<n>(a: Vector<n>, b: Vector<n>) -> Vector<n> { vector_by<n>(i => a[i] - b[i]) }
+
 pub fn scale<n>(vector: Vector<n>, factor: F64) -> Vector<n> {
   vector_by<n>(i => vector[i] * factor)
 }

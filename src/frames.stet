@@ -11,7 +11,7 @@ pub fn reject<n>(vector: Vector<n>, basis: [Vector<n>]) -> Vector<n> {
   // that.
   for _ in 0..2 {
     for unit in basis {
-      rest = algebra.add(rest, algebra.scale(unit, -dot(rest, unit)))
+      rest = algebra.subtract(rest, algebra.scale(unit, dot(rest, unit)))
     }
   }
 

@@ -34,7 +34,7 @@ test "one mirror turns into another" {
 
 test "a turning shape keeps its form, and turns at a steady rate" (seed: u64) {
   var rng = random.new(seed)
-  shape = samples.with_stretches(edit rng, samples.stretches_from<3>(edit rng, [-2, 0.5, 1]))
+  shape = samples.with_stretches(edit rng, samples.vector_from<3>(edit rng, [-2, 0.5, 1]))
   axis = samples.vector<3>(edit rng)
   (angle, fraction) = (3.14 * rng.float(), rng.float())
   end = product(Rotation<3>.from_axis_angle(axis, angle).matrix, shape)
@@ -86,8 +86,8 @@ test "a blend is refused across a mirror, and otherwise never collapses" (seed: 
 
 fn expect_no_collapse<n>(edit rng: Rng) {
   choices = [-3.0, -0.01, 0.001, 1.0, 1.0, 7.0]
-  from = samples.with_stretches(edit rng, samples.stretches_from<n>(edit rng, choices))
-  to = samples.with_stretches(edit rng, samples.stretches_from<n>(edit rng, choices))
+  from = samples.with_stretches(edit rng, samples.vector_from<n>(edit rng, choices))
+  to = samples.with_stretches(edit rng, samples.vector_from<n>(edit rng, choices))
   (first_volume, last_volume) = (plain.determinant(from), plain.determinant(to))
   if first_volume * last_volume < 0.0 {
     expect Blend(Transform(from), Transform(to)) fails OppositeHandedness {}

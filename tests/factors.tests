@@ -61,7 +61,7 @@ test "the values that a transform was built from come back" (seed: u64) {
     shift: samples.vector<3>(edit rng),
     rotation: Rotation<3>.from_quaternion(samples.vector<4>(edit rng)),
     reflection: none,
-    stretch: samples.stretches_from<3>(edit rng, [0.25, 1, 3]),
+    stretch: samples.vector_from<3>(edit rng, [0.25, 1, 3]),
     shear: samples.vector<3>(edit rng),
   }
 

@@ -50,7 +50,7 @@ test "every lost direction is found, and no other" (seed: u64) {
 }
 
 fn expect_losses_found<n>(edit rng: Rng) {
-  stretches = samples.stretches_from<n>(edit rng, [0, 0, 1, -1, 0.5, 1e-9, -1e-9])
+  stretches = samples.vector_from<n>(edit rng, [0, 0, 1, -1, 0.5, 1e-9, -1e-9])
   matrix = samples.with_stretches(edit rng, stretches)
   transform = Transform(matrix)
   expect transform.handedness() == by_sign(plain.determinant(diagonal(stretches)))

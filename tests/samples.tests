@@ -34,10 +34,10 @@ pub fn with_stretches<n>(edit rng: Rng, stretches: [F64; n]) -> [[F64; n]; n] {
   product(rotation<n>(edit rng), product(diagonal(stretches), rotation<n>(edit rng)))
 }
 
-pub fn stretches_from<n>(edit rng: Rng, choices: [F64]) -> [F64; n] {
-  var stretches = [0.0; n]
-  for edit x in stretches { x = pick(edit rng, choices) }
-  stretches
+pub fn vector_from<n>(edit rng: Rng, choices: [F64]) -> [F64; n] {
+  var components = [0.0; n]
+  for edit x in components { x = pick(edit rng, choices) }
+  components
 }
 
 type Family = small_integers | uniform | near_flat | graded | any_magnitude
@@ -48,9 +48,8 @@ fn matrix<n>(edit rng: Rng, family: Family) -> [[F64; n]; n] {
     :small_integers => product(size, filled<n>(() => F64(rng.below(5) - 2)))
     :uniform => product(size, filled<n>(() => rng.float() - 0.5))
     :near_flat => {
-      stretches = stretches_from<n>(edit rng, [
-        1, 1, 1, -1, 0, 1e-5, 1e-8, 6e-10, -5e-10, 4e-10, 6e-13, -4e-13,
-      ])
+      stretches =
+        vector_from<n>(edit rng, [1, 1, 1, -1, 0, 1e-5, 1e-8, 6e-10, -5e-10, 4e-10, 6e-13, -4e-13])
       product(size, with_stretches(edit rng, stretches))
     }
     :graded => filled<n>(() => F64(rng.below(3) - 1) * (0.1).powi(rng.below(14)))

@@ -1,0 +1,154 @@
+import affine { FixedSet, Line, Matrix, NotFinite, Plane, Transform, Vector }
+import random
+import ./plain { diagonal, dot, image, is_near, product }
+import ./samples
+
+test "a translation fixes everything or nothing" {
+  expect Transform<2>.identity().fixed_set() == :everywhere
+  expect Transform([[1, 0], [0, 1]], [0, 1]).fixed_set() == :nowhere
+}
+
+test "a rotation or a stretch of the plane has a center" {
+  expect Transform([[0, -1], [1, 0]], [3, 1]).fixed_set() is :point(center)
+    and is_near(center, [1, 2])
+  expect Transform([[0, 0], [0, 0]], [3, 1]).fixed_set() == :point([3, 1])
+  expect Transform([[1e308, 0], [0, 2]], [0, 1]).fixed_set() == :point([0, -1])
+}
+
+test "a mirror in the plane is a fixed line, and a glide slides along it" {
+  line = Line<2> { point: [0, 2], direction: [1, 0] }
+  expect Transform([[1, 0], [0, -1]], [0, 4]).fixed_set() == :line(line)
+  expect Transform([[1, 0], [0, -1]], [-3, 4]).fixed_set() == :sliding_line(line, [-3, 0])
+}
+
+test "a shear fixes a line, unless it's shifted across it" {
+  line = Line<2> { point: [0, -2], direction: [1, 0] }
+  expect Transform([[1, 2], [0, 1]], [4, 0]).fixed_set() == :line(line)
+  expect Transform([[1, 2], [0, 1]], [0, 1]).fixed_set() == :nowhere
+}
+
+test "a mirror in space is a fixed plane, and a glide slides along it" {
+  mirror = diagonal([1.0, 1.0, -1.0])
+  plane = Plane<3> { point: [0, 0, 3], normal: [0, 0, 1] }
+  expect Transform(mirror, [0, 0, 6]).fixed_set() == :plane(plane)
+  expect Transform(mirror, [1, 2, 6]).fixed_set() == :sliding_plane(plane, [1, 2, 0])
+}
+
+test "a rotation in space has a fixed axis, and a screw slides along it" {
+  turn = [[0.0, -1.0, 0.0], [1.0, 0.0, 0.0], [0.0, 0.0, 1.0]]
+  :line(axis) = Transform(turn, [3, 1, 0]).fixed_set() else panic("expected a fixed line")
+  expect is_near(axis.point, [1, 2, 0], 1e-15) and axis.direction == [0, 0, 1]
+  expect Transform(turn, [3, 1, -5]).fixed_set() == :sliding_line(axis, [0, 0, -5])
+}
+
+test "a fixed point that's too far away for an F64 is reported" {
+  expect Transform(diagonal([1.001, 2.0]), [1e308, 0]).fixed_set() fails NotFinite {}
+}
+
+test "a fixed set is found wherever it's placed" (seed: u64) {
+  var rng = random.new(seed)
+  (frame, pivot) = (samples.rotation<3>(edit rng), samples.vector<3>(edit rng))
+  turn = [[0.6, -0.8, 0.0], [0.8, 0.6, 0.0], [0.0, 0.0, 1.0]]
+  slanted_mirror = [[1.0, 0.0, 2.0], [0.0, 1.0, 0.0], [0.0, 0.0, -1.0]]
+  shear = [[1.0, 0.0, 2.0], [0.0, 1.0, 0.0], [0.0, 0.0, 1.0]]
+  [_, y, z] = frame
+
+  expect placed(diagonal([2.0, 0.0, -1.0]), [0, 0, 0], frame, pivot) is :point(point)
+    and is_near(point, pivot)
+  expect placed(turn, [0, 0, 0], frame, pivot) is :line(line) and is_line(line, pivot, z)
+  expect placed(turn, [0, 0, 1], frame, pivot) is :sliding_line(line, slide)
+    and is_line(line, pivot, z)
+    and is_near(slide, z)
+  expect placed(slanted_mirror, [0, 1, 0], frame, pivot) is :sliding_plane(plane, slide)
+    and is_plane(plane, pivot, z)
+    and is_near(slide, y)
+  expect placed(shear, [0, 0, 0], frame, pivot) is :plane(plane) and is_plane(plane, pivot, z)
+  expect placed(shear, [0, 0, 1], frame, pivot) == :nowhere
+  expect placed(diagonal([1.0; 3]), [0, 0, 0], frame, pivot) == :everywhere
+}
+
+// Returns the fixed set of a transform whose origin is the pivot, and whose axes are the frame's
+// rows.
+fn placed(linear: Matrix<3>, shift: Vector<3>, frame: Matrix<3>, pivot: Vector<3>) -> FixedSet<3> {
+  to_local = Transform(frame, image(frame, [-pivot[0], -pivot[1], -pivot[2]]))
+  to_local.then(Transform(linear, shift)).then(Transform(plain.transpose(frame), pivot)).fixed_set()
+}
+
+fn is_line(line: Line<3>, through: Vector<3>, direction: Vector<3>) -> Bool {
+  is_near(line.point, step(through, direction, -dot(through, direction)))
+    and is_parallel(line.direction, direction)
+}
+
+fn is_plane(plane: Plane<3>, through: Vector<3>, normal: Vector<3>) -> Bool {
+  is_near(plane.point, step([0.0; 3], normal, dot(through, normal)))
+    and is_parallel(plane.normal, normal)
+}
+
+fn is_parallel(a: Vector<3>, b: Vector<3>) -> Bool {
+  is_near(a, b) or is_near(a, step([0.0; 3], b, -1))
+}
+
+fn step<n>(take point: Vector<n>, direction: Vector<n>, distance: F64) -> Vector<n> {
+  for i in 0..n { point[i] += direction[i] * distance }
+  point
+}
+
+test "for hard matrices, what's reported moves just as reported" (seed: u64) {
+  var rng = random.new(seed)
+  for matrix in samples.matrices<2>(seed) {
+    expect_as_reported(Transform(matrix, samples.vector_from<2>(edit rng, [0, 0, 1, -3])))
+  }
+
+  for matrix in samples.matrices<3>(seed) {
+    expect_as_reported(Transform(matrix, samples.vector_from<3>(edit rng, [0, 0, 1, -3])))
+  }
+}
+
+test "for every sign matrix, what's reported moves just as reported, and a fixed point isn't missed" {
+  pivot = [1.0, -2.0, 3.0]
+  for matrix in samples.every_sign_matrix<3>() {
+    expect_as_reported(Transform(matrix, pivot))
+    about_pivot = Transform(matrix, step(pivot, image(matrix, pivot), -1))
+    expect match about_pivot.fixed_set() {
+      :point(point) => is_near(point, pivot)
+      :line(line) => is_line(line, pivot, line.direction)
+      :plane(plane) => is_plane(plane, pivot, plane.normal)
+      :everywhere => matrix == diagonal([1.0; 3])
+      else => false
+    }
+  }
+}
+
+fn expect_as_reported<n>(transform: Transform<n>) {
+  still = [0.0; n]
+  match transform.fixed_set() {
+    :everywhere => for point in diagonal([1.0; n]) { expect_moved(transform, point, still) }
+    :point(point) => expect_moved(transform, point, still)
+    :line(line) => for point in points_on_line(line) { expect_moved(transform, point, still) }
+    :plane(plane) => for point in points_on_plane(plane) { expect_moved(transform, point, still) }
+    :sliding_line(line, slide) => for point in points_on_line(line) {
+      expect_moved(transform, point, slide)
+    }
+    :sliding_plane(plane, slide) => for point in points_on_plane(plane) {
+      expect_moved(transform, point, slide)
+    }
+    :nowhere => expect transform.shift != still
+  }
+}
+
+fn points_on_line<n>(line: Line<n>) -> List<Vector<n>> {
+  [line.point, step(line.point, line.direction, 1)]
+}
+
+fn points_on_plane<n>(plane: Plane<n>) -> List<Vector<n>> {
+  diagonal([1.0; n])
+    .map(axis => step(step(plane.point, axis, 1), plane.normal, -dot(axis, plane.normal)))
+}
+
+// The error allowed is the tolerance on the shift and on a unit step, and the rounding in `apply`.
+fn expect_moved<n>(transform: Transform<n>, point: Vector<n>, slide: Vector<n>) {
+  distance = max(1.0, plain.largest_entry(diagonal(point)))
+  rounding = 1e-14 * distance * max(1.0, plain.largest_entry(transform.linear))
+  error = 1e-9 * (1.0 + max(1.0, dot(transform.shift, transform.shift).sqrt())) + rounding
+  expect is_near(transform.apply(point), step(point, slide, 1), error)
+}
