@@ -13,3 +13,16 @@
 5. A blend between two transforms that aren't flat never collapses or turns inside out.
 6. A flattened transform tells me every direction that it loses, and none that it keeps.
 7. A point that I'm told is fixed stays where it is.
+
+## Other rules that a user would notice
+- A mirrored transform reflects the axis that leaves the smallest rotation. In a tie, x comes before y and y before z.
+- A flat transform's factors have no reflection, and the smallest rotation that fits its stretches and shears.
+- In `factors`, the axis that gets a stretch of zero is one whose column depends on the columns before it.
+- A lost direction, a normal or a fixed line's direction is the one nearest to a positive coordinate axis.
+- A blend moves the image of the origin in a straight line, so it doesn't swing about any other pivot.
+- A blend makes an exact half turn counterclockwise, and in space, about the axis whose largest component is positive.
+- A blend between a flat end and one that isn't flat turns as little as it can.
+- A shift counts as none if its length, in the caller's units, is at most the tolerance.
+- A line or a plane counts as fixed if it drifts by no more than the tolerance times the shift's length, or times 1 if that's more.
+- Entries under about 1e-308 have fewer digits, and are restored to within 1e-322 where the tolerance asks for less.
+- If the largest stretch is beyond an F64 (about 1.8e308), then factoring, composing or a blend's inner frames can fail with `NotFinite`.

@@ -33,6 +33,7 @@ pub fn use_both_sizes(
 }
 
 fn use_everything<n>(transform: Transform<n>, tolerance: Tolerance, number: F64) {
+  // Nothing here needs this step, but without it the lemma would only be proved in space.
   proof equal_transforms_have_identical_factors(transform, transform, tolerance)
 
   _ = Transform<n>.from_homogeneous(transform.homogeneous(), tolerance)
