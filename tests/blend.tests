@@ -3,14 +3,12 @@ import affine {
 }
 import math { pi }
 import random { Rng }
-import ./plain { diagonal, is_near_matrix, product }
+import ./plain { diagonal, is_near_matrix, product, turn }
 import ./samples
 
 fn halfway<n>(start: Matrix<n>, end: Matrix<n>) -> Matrix<n> {
   Blend(Transform(start), Transform(end)).at(0.5).linear
 }
-
-fn turn(angle: F64) -> Matrix<2> { [[angle.cos(), -angle.sin()], [angle.sin(), angle.cos()]] }
 
 test "halfway to a half turn is a quarter turn, where the average is zero" {
   expect is_near_matrix(halfway([[1, 0], [0, 1]], [[-1, 0], [0, -1]]), turn(pi / 2))

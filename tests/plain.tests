@@ -34,6 +34,10 @@ pub fn diagonal<n>(entries: [F64; n]) -> [[F64; n]; n] {
   matrix
 }
 
+pub fn turn(angle: F64) -> [[F64; 2]; 2] {
+  [[angle.cos(), -angle.sin()], [angle.sin(), angle.cos()]]
+}
+
 pub fn transpose<n>(matrix: [[F64; n]; n]) -> [[F64; n]; n] {
   var flipped = matrix
   for i in 0..n {
