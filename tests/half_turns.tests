@@ -1,6 +1,8 @@
-import affine { Blend, Matrix, Tolerance, Transform, default_tolerance, f32_tolerance }
+import affine { Blend, Matrix, Tolerance, Transform, Vector, default_tolerance, f32_tolerance }
 import math { pi }
-import ./plain { diagonal, is_near_matrix, product, turn }
+import random { Rng }
+import ./plain { diagonal, is_near_matrix, product, turn, turn_about }
+import ./samples { pick }
 
 fn halfway<n>(
   start: Matrix<n>,
@@ -68,4 +70,117 @@ test "a turn within the tolerance counts as a half turn, and still reaches its e
   blend = Blend(Transform<2>.identity(), Transform(end), 1e-5)
   expect is_near_matrix(blend.at(0.5).linear, turn(pi / 2 + 5e-7))
   expect is_near_matrix(blend.at(1 - 1e-12).linear, end, 1e-11)
+}
+
+test "a component has to tie with the largest, and not just with the next" {
+  axis = [-0.570, 0.577, -0.584]
+  frame = halfway(solid, product(turn_about<3>(axis, pi), solid), 0.01)
+  expect is_near_matrix(frame, product(turn_about<3>(axis, pi / 2), solid))
+}
+
+test "a component of zero doesn't choose the way round, though a huge tolerance lets it tie" (
+  seed: u64,
+) {
+  var rng = random.new(seed)
+  for axis in [[0.0, 1.0, 1.0], [0.0, 1.0, -2.0], [0.001, -1.0, -1.0]] {
+    shape = samples.with_stretches(edit rng, [1.0, 2.0, 3.0])
+    frame = halfway(shape, product(turn_about<3>(axis, pi), shape), 0.9)
+    expect is_near_matrix(frame, product(turn_about<3>(axis, pi / 2), shape))
+  }
+}
+
+// Draws an axis that already points the way that a half turn about it has to go.
+fn forward_axis<n>(edit rng: Rng, tolerance: Tolerance) -> Vector<3> {
+  if n == 2 { return [0, 0, 1] }
+  winner = rng.below(3)
+  var axis = [1.0; 3]
+  for i in 0..3 {
+    if i == winner { continue }
+
+    // A component before the winner may just miss a tie. One after it may tie, and be the larger.
+    rival = if i < winner {
+      1.0 - 3.0 * tolerance
+    } else {
+      pick(edit rng, [1.0, 1.0 + tolerance / 2])
+    }
+
+    axis[i] = pick(edit rng, [-1, 1]) * pick(edit rng, [0.0, 0.3, 0.9, rival, rival])
+  }
+
+  axis
+}
+
+test "all shapes make a half turn the same way round, and any other turn the short way" (
+  seed: u64,
+) {
+  var rng = random.new(seed)
+  for tolerance in [1e-12, default_tolerance, f32_tolerance, 0.01] {
+    for _ in 0..5 {
+      expect_right_way_round<2>(edit rng, tolerance)
+      expect_right_way_round<3>(edit rng, tolerance)
+    }
+  }
+}
+
+// Draws a whole motion, and expects the blend of its ends to retrace it.
+fn expect_right_way_round<n>(edit rng: Rng, tolerance: Tolerance) {
+  axis = forward_axis<n>(edit rng, tolerance)
+  angle = pick(edit rng, [
+    pi,
+    pi,
+    pi - 0.9 * tolerance,
+    pi + 0.9 * tolerance,
+    pi - 1.1 * tolerance,
+    1.1 * tolerance - pi,
+  ])
+
+  // The ends are sheared, and stretched differently. They may be mirrored, thin, flat, huge or
+  // tiny.
+  (before, after) = (samples.rotation<n>(edit rng), samples.rotation<n>(edit rng))
+  (size, hand) = (pick(edit rng, [1, 1, 1e-290, 1e290]), pick(edit rng, [-1, 1]))
+  var first = samples.vector_from<n>(edit rng, [0.5, 1, 3])
+  var last = samples.vector_from<n>(edit rng, [0.5, 1, 3])
+  thicknesses = [1.0, 1.0, 1.0, 1e-4, 1e-8, 1e-13, 0.0]
+  first[0] *= hand * pick(edit rng, thicknesses)
+  last[0] *= hand * pick(edit rng, thicknesses)
+
+  fractions = [0.0, 1e-15, 0.25, 0.5, 0.75, 1 - 1e-15, 1.0]
+  poses = fractions.map(fraction => {
+    var stretches = [size; n]
+    for i in 0..n {
+      stretches[i] *= (1 - fraction) * first[i] + fraction * last[i]
+    }
+
+    shape = product(after, product(diagonal(stretches), before))
+    product(turn_about<n>(axis, angle * fraction), shape)
+  })
+
+  blend = Blend(Transform(poses[0]), Transform(poses[poses.size - 1]), tolerance)
+  for i, fraction in fractions {
+    expect is_near_matrix(blend.at(fraction).linear, poses[i], 1e-13 * size)
+  }
+}
+
+test "a needle as thin as the README allows still goes the right way round" (seed: u64) {
+  var rng = random.new(seed)
+  axis = each([0.0, 0.0, 1.0], [1.0, -1.0, 0.0], [1.0, -1.0, -1.0])
+  (half, quarter) = (turn_about<3>(axis, pi), turn_about<3>(axis, pi / 2))
+  depth = pick(edit rng, [-1, 0, 1])
+
+  fine = samples.with_stretches(edit rng, [1.0, 1e-6, 1e-6 * depth])
+  expect is_near_matrix(halfway(fine, product(half, fine)), product(quarter, fine), 1e-9)
+
+  coarse = samples.with_stretches(edit rng, [1.0, 0.02, 0.02 * depth])
+  frame = halfway(stored_as_f32(coarse), stored_as_f32(product(half, coarse)), f32_tolerance)
+  expect is_near_matrix(frame, product(quarter, coarse), 1e-5)
+}
+
+test "shapes that are flattened onto one line in space all reverse the same way" (seed: u64) {
+  var rng = random.new(seed)
+  row = samples.vector<3>(edit rng)
+  line = product(diagonal([2.0, 1.0, -2.0]), [row; 3])
+  frame = halfway(line, product(diagonal([-1.0; 3]), line))
+
+  // Of the axes across (2, 1, -2), this is the nearest to a positive coordinate axis.
+  expect is_near_matrix(frame, product(turn_about<3>([-1, 4, 1], pi / 2), line))
 }

@@ -38,6 +38,22 @@ pub fn turn(angle: F64) -> [[F64; 2]; 2] {
   [[angle.cos(), -angle.sin()], [angle.sin(), angle.cos()]]
 }
 
+// Turns by the right-hand rule about an axis of any length. In the plane, the axis must be z.
+pub fn turn_about<n>(axis: [F64; 3], angle: F64) -> [[F64; n]; n] {
+  length = dot(axis, axis).sqrt()
+  (x, y, z) = (axis[0] / length, axis[1] / length, axis[2] / length)
+  cross = [[0.0, -z, y], [z, 0.0, -x], [-y, x, 0.0]]
+  cross_twice = product(cross, cross)
+  var matrix = diagonal([1.0; n])
+  for i in 0..n {
+    for j in 0..n {
+      matrix[i][j] += angle.sin() * cross[i][j] + (1.0 - angle.cos()) * cross_twice[i][j]
+    }
+  }
+
+  matrix
+}
+
 pub fn transpose<n>(matrix: [[F64; n]; n]) -> [[F64; n]; n] {
   var flipped = matrix
   for i in 0..n {
