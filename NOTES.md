@@ -4,15 +4,17 @@
 - **What is "within tolerance"?** It's taken to be a fraction of the transform's largest stretch. It's 1e-9 unless the caller gives another.
 - **May a blend start or end at a flat transform?** It may, since growing from nothing is a common animation. A flat transform is neither mirrored nor unmirrored, so it blends with both. That goes for one that's only flat within the tolerance too, such as a scale by (1, -1e-12).
 - **Which classes are there?** The spec names none. They were chosen so that each contains the one before, which gives "simplest" one meaning. Flat transforms have a class apart.
+- **About which axis should a line in space make a half turn?** Its ends fit any axis across it. If it's reversed to within 1e-12, it takes the one nearest to a positive coordinate axis. Otherwise it takes the axis of the smallest turn, and the half-turn rule picks the way round. That keeps it with a figure that turns just short of half, but lets noise in the keyframes choose the axis.
 
 ## Rules that always hold
 1. Multiplying my factors gives my matrix back, within the tolerance, even if it's flat.
-2. A blend gives me exactly my first transform at 0, and exactly my second at 1.
+2. A blend gives me exactly my first transform at 0, and exactly my second at 1, and leaves and reaches them without a jump.
 3. Equal matrices give me identical factors, even when several answers exist.
 4. A blend is refused when one end is mirrored and the other is unmirrored, and at no other time.
 5. A blend between two transforms that aren't flat never collapses or turns inside out.
 6. A flattened transform tells me every direction that it loses, and none that it keeps.
 7. A point that I'm told is fixed stays where it is.
+8. Shapes that make the same half turn all go the same way round. README.md says which way, and how thin an end can be before its turn is hidden.
 
 ## Other rules that a user would notice
 - A mirrored transform reflects the axis that leaves the smallest rotation. In a tie, x comes before y and y before z.
@@ -20,7 +22,7 @@
 - In `factors`, the axis that gets a stretch of zero is one whose column depends on the columns before it.
 - A lost direction, a normal or a fixed line's direction is the one nearest to a positive coordinate axis.
 - A blend moves the image of the origin in a straight line, so it doesn't swing about any other pivot.
-- A blend makes an exact half turn counterclockwise, and in space, about the axis whose largest component is positive.
+- In a half turn's axis, a component under 1e-9 never wins a tie, since its sign is noise. It could only tie at a tolerance over 0.7.
 - A blend between a flat end and one that isn't flat turns as little as it can.
 - A shift counts as none if its length, in the caller's units, is at most the tolerance.
 - A line or a plane counts as fixed if it drifts by no more than the tolerance times the shift's length, or times 1 if that's more.

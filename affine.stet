@@ -9,6 +9,7 @@ must only panic explicitly
 
 part src/blend, src/classes, src/factors, src/fixed_set, src/flatness, src/polar
 
+import math { pi, tau }
 import ./src/algebra { matrix_by, vector_by, without_negative_zero }
 import ./src/frames
 import ./src/rotations

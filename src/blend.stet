@@ -1,6 +1,6 @@
-// Blends two transforms by their polar factors. The rotation turns the short way at a steady rate,
-// and the stretch and the shift change linearly. An average of two stretches is never thinner than
-// the thinner of them, which is why nothing collapses.
+// Blends two transforms by their polar factors. The rotation turns at a steady rate, and the
+// stretch and the shift change linearly. An average of two stretches is never thinner than the
+// thinner of them, which is why nothing collapses.
 
 part of affine
 
@@ -57,7 +57,7 @@ pub fn Blend.new(
     fail OppositeHandedness {}
   }
 
-  Blend { start, end, motion: motion_between(from, to) }
+  Blend { start, end, motion: motion_between(from, to, tolerance) }
 }
 
 // Returns the transform that's `fraction` of the way along. It fails with NotFinite only if a
@@ -76,7 +76,7 @@ pub fn Blend.at(self, fraction: F64) -> Transform<n> fails FractionOutOfRange | 
   Transform.new(linear, algebra.mix(@start.shift, @end.shift, fraction))
 }
 
-fn motion_between<n>(start: Analysis<n>, end: Analysis<n>) -> Motion<n> {
+fn motion_between<n>(start: Analysis<n>, end: Analysis<n>, tolerance: Tolerance) -> Motion<n> {
   // A flat end has a choice of orientations, and follows the end that has less choice.
   leader = if start.kept.size >= end.kept.size { start } else { end }
   reference = leader.orientation(algebra.identity<n>())
@@ -87,8 +87,27 @@ fn motion_between<n>(start: Analysis<n>, end: Analysis<n>) -> Motion<n> {
     end_stretch: end.without_orientation(to),
     start_orientation: from,
     turn_axis: turn.axis(),
-    turn_angle: turn.angle(),
+    turn_angle: angle_to_sweep(turn, tolerance),
   }
+}
+
+// Returns how far to go about `turn.axis()`. That's the short way, except near a half turn, where
+// noise decides which way is shorter. Going the other way round ends at the same rotation.
+fn angle_to_sweep<n>(turn: Rotation<n>, tolerance: Tolerance) -> F64 {
+  angle = turn.angle()
+  if pi - angle.abs() > tolerance { return angle }
+
+  // The plane turns about z, so there, forward is counterclockwise.
+  is_forward = angle * leading_component(turn.axis(), tolerance) > 0.0
+  if is_forward { angle } else { angle - tau * angle.sign() }
+}
+
+// Returns the first component of a unit axis whose size is within the tolerance of the largest.
+fn leading_component(axis: Vector<3>, tolerance: Tolerance) -> F64 {
+  // A tolerance over 0.7 can let a zero tie, but its sign is only rounding noise.
+  smallest_tie = max(algebra.largest_component(axis) - tolerance, default_tolerance)
+  [x, y, z] = axis
+  if x.abs() >= smallest_tie { x } else if y.abs() >= smallest_tie { y } else { z }
 }
 
 // Unlike `symmetric_stretch`, this keeps the little that's left of a lost direction, so that a
