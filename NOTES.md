@@ -1,9 +1,6 @@
 # Notes
 
 ## Open questions about the spec
-- **What is "within tolerance"?** It's taken to be a fraction of the transform's largest stretch. It's 1e-9 unless the caller gives another.
-- **May a blend start or end at a flat transform?** It may, since growing from nothing is a common animation. A flat transform is neither mirrored nor unmirrored, so it blends with both. That goes for one that's only flat within the tolerance too, such as a scale by (1, -1e-12).
-- **Which classes are there?** The spec names none. They were chosen so that each contains the one before, which gives "simplest" one meaning. Flat transforms have a class apart.
 - **About which axis should a line in space make a half turn?** Its ends fit any axis across it. If it's reversed to within 1e-12, it takes the one nearest to a positive coordinate axis. Otherwise it takes the axis of the smallest turn, and the half-turn rule picks the way round. That keeps it with a figure that turns just short of half, but lets noise in the keyframes choose the axis.
 
 ## Rules that always hold
@@ -23,6 +20,7 @@
 - A lost direction, a normal or a fixed line's direction is the one nearest to a positive coordinate axis.
 - A blend moves the image of the origin in a straight line, so it doesn't swing about any other pivot.
 - In a half turn's axis, a component under 1e-9 never wins a tie, since its sign is noise. It could only tie at a tolerance over 0.7.
+- An end that's only flat within the tolerance, such as a scale by (1, -1e-12), blends with either handedness.
 - A blend between a flat end and one that isn't flat turns as little as it can.
 - A shift counts as none if its length, in the caller's units, is at most the tolerance.
 - A line or a plane counts as fixed if it drifts by no more than the tolerance times the shift's length, or times 1 if that's more.
