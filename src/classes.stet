@@ -17,6 +17,10 @@ pub table Class | description: Str {
 
 // A shift has no scale of its own, so it counts as none if its length is at most the tolerance.
 pub fn Transform.classify(self, tolerance: Tolerance = default_tolerance) -> Class {
+  claim (result == :flat) == (@handedness(tolerance) == :flat)
+  claim if result is :identity | :translation | :rigid { @handedness(tolerance) == :unmirrored }
+  claim if result == :isometry { @handedness(tolerance) == :mirrored }
+
   analysis = @analyze(tolerance)
   if analysis.is_flat() { return :flat }
 

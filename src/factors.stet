@@ -20,6 +20,17 @@ pub data Factors<n> {
 // Fails only if a stretch is too large for an F64.
 pub fn Transform.factors(self, tolerance: Tolerance = default_tolerance) -> Factors<n>
     fails NotFinite {
+  claim if succeeds { identical(result.shift, @shift) }
+  claim if succeeds {
+    every stretch in result.stretch { 0.0 <= stretch <= F64.max_value() }
+  }
+
+  claim if succeeds {
+    (result.reflection is not none) == (@handedness(tolerance) == :mirrored)
+  }
+
+  claim if succeeds { identical(result.flattening, @flattening(tolerance)) }
+
   analysis = @analyze(tolerance)
   identity = algebra.identity<n>()
   var stretch = [0.0; n], shear = [0.0; n * (n - 1) / 2]
@@ -50,13 +61,16 @@ pub fn Transform.factors(self, tolerance: Tolerance = default_tolerance) -> Fact
     }
   }
 
-  (rotation, reflection) = split_reflection(frames.orthogonal_map(axes, directions, identity))
+  orientation = frames.orthogonal_map(axes, directions, identity)
+  (rotation, reflection) = split_reflection(orientation, analysis.handedness())
   Factors { shift: @shift, rotation, reflection, stretch, shear, flattening: analysis.flattening() }
 }
 
 // Multiplies the factors together. They may have been edited to any finite values.
 pub fn Factors.compose(self) -> Transform<n> fails NotFinite {
   require 2 <= n <= 3
+
+  claim if succeeds { result.shift == @shift }
 
   var shape = [[0.0; n]; n]
   for i in 0..n {

@@ -20,6 +20,11 @@ pub fn Transform.handedness(self, tolerance: Tolerance = default_tolerance) -> H
 // Returns none unless the transform is flat. A direction is lost if its stretch is at most half the
 // tolerance times the largest stretch.
 pub fn Transform.flattening(self, tolerance: Tolerance = default_tolerance) -> Flattening<n>? {
+  claim (result is not none) == (@handedness(tolerance) == :flat)
+  claim if result is some(flat) {
+    1 <= flat.lost.size <= n and flat.normals.size == flat.lost.size
+  }
+
   @analyze(tolerance).flattening()
 }
 

@@ -18,8 +18,17 @@ pub data Polar<n> {
 
 // Fails only if a stretch is too large for an F64.
 pub fn Transform.polar(self, tolerance: Tolerance = default_tolerance) -> Polar<n> fails NotFinite {
+  claim if succeeds { identical(result.shift, @shift) }
+  claim if succeeds { is_symmetric(result.stretch) }
+  claim if succeeds {
+    (result.reflection is not none) == (@handedness(tolerance) == :mirrored)
+  }
+
+  claim if succeeds { identical(result.flattening, @flattening(tolerance)) }
+
   analysis = @analyze(tolerance)
-  (rotation, reflection) = split_reflection(analysis.orientation(algebra.identity<n>()))
+  orientation = analysis.orientation(algebra.identity<n>())
+  (rotation, reflection) = split_reflection(orientation, analysis.handedness())
   Polar {
     shift: @shift,
     rotation,
@@ -29,9 +38,17 @@ pub fn Transform.polar(self, tolerance: Tolerance = default_tolerance) -> Polar<
   }
 }
 
+spec fn is_symmetric<n>(matrix: Matrix<n>) -> Bool {
+  every i in 0..n {
+    every j in 0..n { identical(matrix[i][j], matrix[j][i]) }
+  }
+}
+
 // Multiplies the factors together.
 pub fn Polar.compose(self) -> Transform<n> fails NotFinite {
   require 2 <= n <= 3
+
+  claim if succeeds { result.shift == @shift }
 
   Transform.new(algebra.multiply(reflect(@rotation.matrix, @reflection), @stretch), @shift)
 }
@@ -43,26 +60,27 @@ fn Analysis.orientation(self, reference: Matrix<n>) -> Matrix<n> {
 }
 
 fn Analysis.symmetric_stretch(self) -> Matrix<n> {
+  claim if succeeds { is_symmetric(result) }
+
   var sum = [[0.0; n]; n]
   for axis in @kept {
     algebra.add_outer_product(edit sum, algebra.scale(axis.input, axis.stretch), axis.input)
   }
 
   // The two triangles were rounded differently, so only one is used.
-  var stretch = matrix_by<n>((i, j) => sum[min(i, j)][max(i, j)])
-  for edit row in stretch {
-    for edit entry in row { entry = @unscale(entry) }
+  for i in 0..n {
+    for j in i..n { sum[i][j] = @unscale(sum[i][j]) }
   }
 
-  stretch
+  matrix_by<n>((i, j) => sum[min(i, j)][max(i, j)])
 }
 
 // Any axis can carry an orthogonal matrix's reflection. The one that it reverses most leaves the
 // smallest rotation, so that a plain flip of y comes back as just that.
-fn split_reflection<n>(orientation: Matrix<n>) -> (Rotation<n>, Axis?) {
+fn split_reflection<n>(orientation: Matrix<n>, handedness: Handedness) -> (Rotation<n>, Axis?) {
   require 2 <= n <= 3
 
-  if algebra.determinant(orientation) > 0.0 { return (rotations.from_matrix(orientation), none) }
+  if handedness != :mirrored { return (rotations.from_matrix(orientation), none) }
   axis = Axis.all[algebra.best_axis(vector_by<n>(i => -orientation[i][i]))]
   (rotations.from_matrix(reflect(orientation, axis)), axis)
 }
