@@ -6,6 +6,8 @@ pub fn dot<n>(a: [F64; n], b: [F64; n]) -> F64 {
   sum
 }
 
+pub fn length<n>(vector: [F64; n]) -> F64 { dot(vector, vector).sqrt() }
+
 pub fn image<n>(matrix: [[F64; n]; n], vector: [F64; n]) -> [F64; n] {
   var moved = [0.0; n]
   for i in 0..n { moved[i] = dot(matrix[i], vector) }

@@ -4,6 +4,9 @@ import math { pi }
 import random { Rng }
 import ./plain { diagonal, product }
 
+// The smallest that's allowed, the two that have names, and a coarse one.
+pub const tolerances: [F64; 4] = [1e-12, 1e-9, 1e-5, 0.01]
+
 pub fn pick(edit rng: Rng, choices: [F64]) -> F64 { choices[rng.below(choices.size)] }
 
 pub fn vector<n>(edit rng: Rng) -> [F64; n] {
