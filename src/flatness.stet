@@ -14,6 +14,10 @@ pub data Flattening<n> {
 }
 
 pub fn Transform.handedness(self, tolerance: Tolerance = default_tolerance) -> Handedness {
+  claim if clear_handedness(@analyze(tolerance).scaled) is some(hand) {
+    result == hand or result == :flat
+  }
+
   @analyze(tolerance).handedness()
 }
 
@@ -28,6 +32,29 @@ pub fn Transform.flattening(self, tolerance: Tolerance = default_tolerance) -> F
   @analyze(tolerance).flattening()
 }
 
+// What the schoolbook determinant says of a matrix whose entries are at most 1. It says nothing of
+// a shape so thin that rounding could have chosen the sign.
+spec fn clear_handedness<n>(matrix: Matrix<n>) -> Handedness? {
+  require 2 <= n <= 3
+
+  if not matrix.all(row => row.all(x => x.abs() <= 1.0)) { return none }
+  volume = signed_volume(matrix)
+  if volume > 1e-13 { :unmirrored } else if volume < -1e-13 { :mirrored } else { none }
+}
+
+// In space this is the rule of Sarrus, which isn't the formula that the code uses.
+spec fn signed_volume<n>(m: Matrix<n>) -> F64 {
+  require 2 <= n <= 3
+
+  if n == 2 { return m[0][0] * m[1][1] - m[1][0] * m[0][1] }
+  m[0][0] * m[1][1] * m[2][2]
+    + m[0][1] * m[1][2] * m[2][0]
+    + m[0][2] * m[1][0] * m[2][1]
+    - m[0][2] * m[1][1] * m[2][0]
+    - m[0][0] * m[1][2] * m[2][1]
+    - m[0][1] * m[1][0] * m[2][2]
+}
+
 // The range that `frexp` promises.
 type Exponent = Int where -1100 <= it <= 1100
 
@@ -40,6 +67,16 @@ type Analysis<n> {
 } where 2 <= n <= 3
 
 fn Transform.analyze(self, tolerance: Tolerance) -> Analysis<n> {
+  claim result.exponent == algebra.largest_entry(@linear).frexp().1
+  claim every i in 0..n {
+    every j in 0..n {
+      identical(result.scaled[i][j], @linear[i][j].ldexp(-result.exponent))
+    }
+  }
+
+  // The prover can't follow `ldexp`.
+  tested claim result.scaled.all(row => row.all(x => x.abs() <= 1.0))
+
   (_, exponent) = algebra.largest_entry(@linear).frexp()
   scaled = matrix_by<n>((i, j) => @linear[i][j].ldexp(-exponent))
   axes = principal_axes(scaled)
@@ -55,10 +92,15 @@ fn Transform.analyze(self, tolerance: Tolerance) -> Analysis<n> {
 fn Analysis.is_flat(self) -> Bool { @kept.size < n }
 
 fn Analysis.handedness(self) -> Handedness {
+  claim if clear_handedness(@scaled) is some(hand) { result == hand or result == :flat }
+
   if @is_flat() { return :flat }
 
-  // Rounding can flip the sign of a thin matrix's own determinant, but this one is 1 or -1.
-  if algebra.determinant(@without_stretch()) < 0.0 { :mirrored } else { :unmirrored }
+  // Rounding can flip the sign of a thin matrix's own determinant. Without the stretch, it's 1
+  // or -1.
+  volume = algebra.determinant(@scaled)
+  sure_volume = if volume.abs() > 1e-14 { volume } else { algebra.determinant(@without_stretch()) }
+  if sure_volume < 0.0 { :mirrored } else { :unmirrored }
 }
 
 // Returns the map with each kept stretch set to 1.
