@@ -72,6 +72,15 @@ fn Analysis.symmetric_stretch(self) -> Matrix<n> {
     for j in i..n { sum[i][j] = @unscale(sum[i][j]) }
   }
 
+  // Near underflow, each entry is rounded by up to half of `smallest_positive`, which could make
+  // the matrix reverse a direction. Adding more than a whole row's error to the diagonal prevents
+  // that.
+  for i in 0..n {
+    if sum[i][i] >= F64.smallest_normal() { continue }
+    others = vector_by<n>(j => if i == j { 0.0 } else { sum[min(i, j)][max(i, j)] })
+    if others != [0.0; n] { sum[i][i] += 2.0 * smallest_positive }
+  }
+
   matrix_by<n>((i, j) => sum[min(i, j)][max(i, j)])
 }
 

@@ -1,8 +1,8 @@
 import affine { Factors, Matrix, NotFinite, Rotation, Tolerance, Transform }
 import math { pi }
 import random
-import ./plain { diagonal, is_near, is_near_matrix }
-import ./samples
+import ./plain { diagonal, is_near, is_near_matrix, product }
+import ./samples { Entry }
 
 test "round numbers come back exactly" {
   factors = Transform([[0, -3], [2, 1]], [5, 6]).factors()
@@ -52,7 +52,7 @@ test "only a stretch that doesn't fit is refused" {
 
 test "a stretch that nearly underflows still restores the matrix" {
   matrix = [[1000.0, 999.0, 0.0], [1001.0, 1000.0, 900.0], [0.0, 0.0, 900.0]]
-  expect_factored(plain.product(diagonal([each(5e-324, 1e-320, 1e-315); 3]), matrix), 1e-12)
+  expect_factored(product(diagonal([each(5e-324, 1e-320, 1e-315); 3]), matrix), 1e-12)
 }
 
 test "the values that a transform was built from come back" (seed: u64) {
@@ -83,6 +83,20 @@ test "the factors of hard matrices restore them" (seed: u64) {
   }
 }
 
+test "the factors of any matrix restore it, at any tolerance" (
+  planar: [[Entry; 2]; 2],
+  spatial: [[Entry; 3]; 3],
+  tolerance: Tolerance,
+) {
+  expect_factored(samples.from_entries(planar), tolerance)
+  expect_factored(samples.from_entries(spatial), tolerance)
+}
+
+test "the factors of matrices near underflow restore them" (seed: u64) {
+  for matrix in samples.underflowing<2>(seed) { expect_factored(matrix, 1e-9) }
+  for matrix in samples.underflowing<3>(seed) { expect_factored(matrix, 1e-9) }
+}
+
 fn expect_factored<n>(matrix: Matrix<n>, tolerance: Tolerance) {
   transform = Transform(matrix, matrix[0])
   factors = transform.factors(tolerance)
@@ -98,4 +112,44 @@ fn expect_factored<n>(matrix: Matrix<n>, tolerance: Tolerance) {
   restored = factors.compose()
   expect plain.is_restored(restored.linear, matrix, if lost_count == 0 { 1e-14 } else { tolerance })
   expect restored.shift == transform.shift
+  expect plain.is_restored(multiplied(factors), restored.linear, 1e-14)
+  if factors.reflection is some(axis) {
+    expect not plain.has_better_reflection(factors.rotation.matrix, Int(axis))
+  }
+}
+
+// This follows README.md, so that `factors` and `compose` can't agree on a mistake.
+fn multiplied<n>(factors: Factors<n>) -> Matrix<n> {
+  var shear = diagonal([1.0; n])
+  for at, amount in factors.shear {
+    (row, column) = [(0, 1), (0, 2), (1, 2)][at]
+    shear[row][column] = amount
+  }
+
+  reflection = plain.reflection<n>(factors.reflection.map(axis => Int(axis)))
+  product(factors.rotation.matrix, product(reflection, product(diagonal(factors.stretch), shear)))
+}
+
+test "factors restore a matrix whose columns only just depend on each other" (seed: u64) {
+  var rng = random.new(seed)
+  for tolerance in samples.tolerances {
+    var shape = [[0.0; 3]; 3]
+    for edit row in shape {
+      for edit x in row {
+        x = tolerance * (rng.float() - 0.5) + samples.pick(edit rng, [0, 0, 0, 1])
+      }
+    }
+
+    expect_factored(product(samples.rotation<3>(edit rng), shape), tolerance)
+  }
+}
+
+test "the factors of a line turn its first axis the short way" (seed: u64) {
+  var rng = random.new(seed)
+  direction = samples.rotation<3>(edit rng)[0]
+  for first, row in [[1.0, -2.0, 3.0], [0.0, 1.0, -2.0], [0.0, 0.0, 1.0]] {
+    factors = Transform(product(diagonal(direction), [row; 3])).factors()
+    expect is_near(factors.stretch, diagonal([1.0; 3])[first])
+    expect factors.rotation.angle().cos().is_near(direction[first], 1e-13)
+  }
 }

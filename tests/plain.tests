@@ -36,6 +36,13 @@ pub fn diagonal<n>(entries: [F64; n]) -> [[F64; n]; n] {
   matrix
 }
 
+// Negates one coordinate, or none.
+pub fn reflection<n>(axis: Int?) -> [[F64; n]; n] {
+  var signs = [1.0; n]
+  if axis is some(i) { signs[i] = -1.0 }
+  diagonal(signs)
+}
+
 pub fn turn(angle: F64) -> [[F64; 2]; 2] {
   [[angle.cos(), -angle.sin()], [angle.sin(), angle.cos()]]
 }
@@ -102,8 +109,26 @@ pub fn determinant<n>(m: [[F64; n]; n]) -> F64 {
   sum
 }
 
+// The larger a rotation's trace, the smaller its angle.
+pub fn diagonal_sum<n>(matrix: [[F64; n]; n]) -> F64 {
+  var sum = 0.0
+  for i in 0..n { sum += matrix[i][i] }
+  sum
+}
+
 pub fn is_rotation<n>(matrix: [[F64; n]; n]) -> Bool {
   are_orthonormal(matrix) and determinant(matrix) > 0.0
+}
+
+// Whether reflecting another axis would have left a smaller rotation, or an earlier axis as small.
+pub fn has_better_reflection<n>(rotation: [[F64; n]; n], axis: Int) -> Bool {
+  for other in 0..n {
+    rival = product(rotation, product(reflection<n>(axis), reflection<n>(other)))
+    gain = diagonal_sum(rival) - diagonal_sum(rotation)
+    if gain > 1e-11 or (other < axis and gain > -1e-14) { return true }
+  }
+
+  false
 }
 
 // Squaring the matrix's Gram matrix again and again leaves only its most stretched direction.

@@ -2,7 +2,7 @@ import affine { Axis, Matrix, NotFinite, Tolerance, Transform }
 import math { pi }
 import random
 import ./plain { diagonal, image, is_near_matrix }
-import ./samples
+import ./samples { Entry }
 
 test "a shear is a rotation after a symmetric stretch" {
   polar = Transform([[1, 1.5], [0, 1]], [7, 8]).polar()
@@ -45,6 +45,11 @@ test "only a stretch that doesn't fit is refused" {
   expect Transform([[huge, -huge], [huge, huge]]).polar() fails NotFinite {}
 }
 
+test "a stretch that nearly underflows reverses no direction" {
+  expect_polar([[0, 0], [5e-324, 4e-323]], each(1e-9, 0.5787605537459891))
+  expect Transform(diagonal([5e-324, 0.0])).polar().stretch == diagonal([5e-324, 0.0])
+}
+
 test "every sign matrix has a polar decomposition" {
   for matrix in samples.every_sign_matrix<2>() { expect_polar(matrix, 1e-12) }
   for matrix in samples.every_sign_matrix<3>() { expect_polar(matrix, 1e-12) }
@@ -57,6 +62,20 @@ test "hard matrices have a polar decomposition" (seed: u64) {
   }
 }
 
+test "any matrix has a polar decomposition, at any tolerance" (
+  planar: [[Entry; 2]; 2],
+  spatial: [[Entry; 3]; 3],
+  tolerance: Tolerance,
+) {
+  expect_polar(samples.from_entries(planar), tolerance)
+  expect_polar(samples.from_entries(spatial), tolerance)
+}
+
+test "matrices near underflow have a polar decomposition" (seed: u64) {
+  for matrix in samples.underflowing<2>(seed) { expect_polar(matrix, 1e-9) }
+  for matrix in samples.underflowing<3>(seed) { expect_polar(matrix, 1e-9) }
+}
+
 fn expect_polar<n>(matrix: Matrix<n>, tolerance: Tolerance) {
   transform = Transform(matrix, matrix[0])
   polar = transform.polar(tolerance)
@@ -67,6 +86,18 @@ fn expect_polar<n>(matrix: Matrix<n>, tolerance: Tolerance) {
   expect polar.flattening == transform.flattening(tolerance)
   expect polar.stretch == plain.transpose(polar.stretch)
   expect reverses_no_direction(plain.rescaled(polar.stretch))
+
+  // This follows README.md, so that `polar` and `compose` can't agree on a mistake.
+  reflection = plain.reflection<n>(polar.reflection.map(axis => Int(axis)))
+  multiplied = plain.product(polar.rotation.matrix, plain.product(reflection, polar.stretch))
+  expect plain.is_restored(
+    multiplied,
+    matrix,
+    if polar.flattening is none { 1e-14 } else { tolerance },
+  )
+  if polar.reflection is some(axis) {
+    expect not plain.has_better_reflection(polar.rotation.matrix, Int(axis))
+  }
 }
 
 // Sylvester's criterion: no principal minor is negative.

@@ -7,6 +7,18 @@ import ./plain { diagonal, product }
 // The smallest that's allowed, the two that have names, and a coarse one.
 pub const tolerances: [F64; 4] = [1e-12, 1e-9, 1e-5, 0.01]
 
+// No matrix of these has a stretch that's too large for an F64.
+pub type Entry = F64 where -5e307 <= it <= 5e307
+
+pub fn from_entries<n>(entries: [[Entry; n]; n]) -> [[F64; n]; n] {
+  var rows = [[0.0; n]; n]
+  for i in 0..n {
+    for j in 0..n { rows[i][j] = entries[i][j] }
+  }
+
+  rows
+}
+
 pub fn pick(edit rng: Rng, choices: [F64]) -> F64 { choices[rng.below(choices.size)] }
 
 pub fn vector<n>(edit rng: Rng) -> [F64; n] {
@@ -73,6 +85,17 @@ pub fn matrices<n>(seed: u64) -> List<[[F64; n]; n]> {
   var rng = random.new(seed), all = List<[[F64; n]; n]>()
   for family in Family.all {
     for _ in 0..8 { all.push(matrix<n>(edit rng, family)) }
+  }
+
+  all
+}
+
+// The same, made so small that their entries have only a few digits.
+pub fn underflowing<n>(seed: u64) -> List<[[F64; n]; n]> {
+  var rng = random.new(seed), all = matrices<n>(seed)
+  for edit matrix in all {
+    size = pick(edit rng, [5e-324, 4e-323, 1e-320, 1e-313, 3e-308])
+    matrix = product(diagonal([size; n]), plain.rescaled(matrix))
   }
 
   all
