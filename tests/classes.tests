@@ -1,7 +1,7 @@
 import affine { Class, Matrix, Transform, Vector }
 import random { Rng }
 import ./plain { diagonal, product }
-import ./samples
+import ./samples { Storage }
 
 fn class_of(linear: Matrix<2>, shift: Vector<2>) -> Class { Transform(linear, shift).classify() }
 
@@ -37,14 +37,7 @@ test "the class survives a rotation, and storage as F32" (seed: u64) {
   for (matrix, class) in cases {
     rotated = product(rotation, matrix)
     expect Transform(rotated, [1, 2, 3]).classify() == class
-    expect Transform(through_f32(rotated), [1, 2, 3]).classify(affine.f32_tolerance) == class
+    expect Transform(Storage.as_f32.matrix(rotated), [1, 2, 3]).classify(affine.f32_tolerance)
+      == class
   }
-}
-
-fn through_f32(take matrix: Matrix<3>) -> Matrix<3> {
-  for edit row in matrix {
-    for edit x in row { x = F64(F32(x)) }
-  }
-
-  matrix
 }

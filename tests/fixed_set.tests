@@ -1,7 +1,8 @@
-import affine { FixedSet, Line, Matrix, NotFinite, Plane, Transform, Vector }
-import random
+import affine { FixedSet, Line, Matrix, NotFinite, Plane, Tolerance, Transform, Vector }
+import math { pi }
+import random { Rng }
 import ./plain { diagonal, dot, image, is_near, product }
-import ./samples
+import ./samples { Storage, pick }
 
 test "a translation fixes everything or nothing" {
   expect Transform<2>.identity().fixed_set() == :everywhere
@@ -74,23 +75,121 @@ fn placed(linear: Matrix<3>, shift: Vector<3>, frame: Matrix<3>, pivot: Vector<3
   to_local.then(Transform(linear, shift)).then(Transform(plain.transpose(frame), pivot)).fixed_set()
 }
 
-fn is_line(line: Line<3>, through: Vector<3>, direction: Vector<3>) -> Bool {
-  is_near(line.point, step(through, direction, -dot(through, direction)))
-    and is_parallel(line.direction, direction)
+fn is_line<n>(line: Line<n>, through: Vector<n>, direction: Vector<n>, error: F64 = 1e-13) -> Bool {
+  is_near(line.point, step(through, direction, -dot(through, direction)), error)
+    and is_parallel(line.direction, direction, error)
 }
 
-fn is_plane(plane: Plane<3>, through: Vector<3>, normal: Vector<3>) -> Bool {
-  is_near(plane.point, step([0.0; 3], normal, dot(through, normal)))
-    and is_parallel(plane.normal, normal)
+fn is_plane<n>(plane: Plane<n>, through: Vector<n>, normal: Vector<n>, error: F64 = 1e-13) -> Bool {
+  is_near(plane.point, step([0.0; n], normal, dot(through, normal)), error)
+    and is_parallel(plane.normal, normal, error)
 }
 
-fn is_parallel(a: Vector<3>, b: Vector<3>) -> Bool {
-  is_near(a, b) or is_near(a, step([0.0; 3], b, -1))
+// Of the two ways along `expected`, what's found has to take the one nearer to a positive axis.
+fn is_parallel<n>(found: Vector<n>, expected: Vector<n>, error: F64) -> Bool {
+  (is_near(found, expected, error) or is_near(found, step([0.0; n], expected, -1), error))
+    and found.any(x => found.all(other => x >= other.abs() - 1e-11))
 }
+
+fn unit<n>(vector: Vector<n>) -> Vector<n> { step([0.0; n], vector, 1 / plain.length(vector)) }
 
 fn step<n>(take point: Vector<n>, direction: Vector<n>, distance: F64) -> Vector<n> {
   for i in 0..n { point[i] += direction[i] * distance }
   point
+}
+
+// Coordinates that may be stretched and slanted, so that a motion's axis needn't be at right angles
+// to the plane that it turns in.
+data Setting<n> { to_world: Matrix<n>, to_local: Matrix<n>, pivot: Vector<n> }
+
+fn any_setting<n>(edit rng: Rng) -> Setting<n> {
+  (before, after) = (samples.rotation<n>(edit rng), samples.rotation<n>(edit rng))
+  stretches = samples.vector_from<n>(edit rng, [0.5, 1, 1, 2])
+  var shrinks = copy stretches
+  for edit x in shrinks { x = 1 / x }
+  Setting {
+    to_world: product(after, product(diagonal(stretches), before)),
+    to_local: plain.transpose(product(after, product(diagonal(shrinks), before))),
+    pivot: samples.vector<n>(edit rng),
+  }
+}
+
+// Does `local` about the pivot, and then slides.
+fn Setting.motion(self, local: Matrix<n>, slide: Vector<n>, storage: Storage) -> Transform<n> {
+  linear = product(@to_world, product(local, @to_local))
+  shift = step(step(slide, @pivot, 1), image(linear, @pivot), -1)
+  Transform(storage.matrix(linear), storage.vector(shift))
+}
+
+fn Setting.along(self, axis: Int) -> Vector<n> { unit(plain.transpose(@to_world)[axis]) }
+
+// The normal of the plane that the other axes span.
+fn Setting.across(self, axis: Int) -> Vector<n> { unit(@to_local[axis]) }
+
+// A mirror, a projection or a stretch.
+fn any_scale(edit rng: Rng) -> F64 { pick(edit rng, [-1, -1, 0, 0.5, 2]) }
+
+test "any screw, spiral or glide along a line is found, however it was stored" (seed: u64) {
+  var rng = random.new(seed)
+  for (storage, tolerance) in samples.precisions {
+    turn = plain.turn_about<3>([1, 0, 0], pick(edit rng, [pi, 0.5 + 5 * rng.float()]))
+    scale = diagonal([1.0, any_scale(edit rng), any_scale(edit rng)])
+    for local in [turn, product(turn, diagonal([1.0, 2.0, 2.0])), scale] {
+      expect_line_found(edit rng, local, storage, tolerance)
+    }
+
+    expect_line_found(edit rng, diagonal([1.0, any_scale(edit rng)]), storage, tolerance)
+  }
+}
+
+// `local` moves every direction but x.
+fn expect_line_found<n>(edit rng: Rng, local: Matrix<n>, storage: Storage, tolerance: Tolerance) {
+  setting = any_setting<n>(edit rng)
+  (axis, error) = (setting.along(0), 200 * storage.noise)
+  expect setting.motion(local, [0.0; n], storage).fixed_set(tolerance) is :line(line)
+    and is_line(line, setting.pivot, axis, error)
+
+  slide = step([0.0; n], axis, pick(edit rng, [-1, 2]))
+  expect setting.motion(local, slide, storage).fixed_set(tolerance) is :sliding_line(line, found)
+    and is_line(line, setting.pivot, axis, error)
+    and is_near(found, slide, error)
+}
+
+test "any glide along a plane is found, however it was stored" (seed: u64) {
+  var rng = random.new(seed)
+  for (storage, tolerance) in samples.precisions {
+    setting = any_setting<3>(edit rng)
+    local = diagonal([1.0, 1.0, any_scale(edit rng)])
+    (normal, error) = (setting.across(2), 200 * storage.noise)
+    expect setting.motion(local, [0, 0, 0], storage).fixed_set(tolerance) is :plane(plane)
+      and is_plane(plane, setting.pivot, normal, error)
+
+    slide = unit(step(setting.along(0), setting.along(1), 4 * rng.float() - 2))
+    expect setting.motion(local, slide, storage).fixed_set(tolerance)
+        is :sliding_plane(plane, found)
+      and is_plane(plane, setting.pivot, normal, error)
+      and is_near(found, slide, error)
+  }
+}
+
+test "a center, a shear and a translation are told apart, however they were stored" (seed: u64) {
+  var rng = random.new(seed)
+  for (storage, tolerance) in samples.precisions {
+    setting = any_setting<3>(edit rng)
+    (still, normal, error) = ([0.0; 3], setting.across(2), 200 * storage.noise)
+    scale = diagonal([any_scale(edit rng), any_scale(edit rng), any_scale(edit rng)])
+    expect setting.motion(scale, still, storage).fixed_set(tolerance) is :point(point)
+      and is_near(point, setting.pivot, error)
+
+    shear = [[1.0, 0.0, 1.0], [0.0, 1.0, 0.0], [0.0, 0.0, 1.0]]
+    expect setting.motion(shear, still, storage).fixed_set(tolerance) is :plane(plane)
+      and is_plane(plane, setting.pivot, normal, error)
+    expect setting.motion(shear, normal, storage).fixed_set(tolerance) == :nowhere
+
+    identity = diagonal([1.0; 3])
+    expect setting.motion(identity, still, storage).fixed_set(tolerance) == :everywhere
+    expect setting.motion(identity, normal, storage).fixed_set(tolerance) == :nowhere
+  }
 }
 
 test "for hard matrices, what's reported moves just as reported" (seed: u64) {

@@ -2,7 +2,7 @@ import affine { Blend, Matrix, Tolerance, Transform, Vector, default_tolerance, 
 import math { pi }
 import random { Rng }
 import ./plain { diagonal, is_near_matrix, product, turn, turn_about }
-import ./samples { pick }
+import ./samples { Storage, pick }
 
 fn halfway<n>(
   start: Matrix<n>,
@@ -10,14 +10,6 @@ fn halfway<n>(
   tolerance: Tolerance = default_tolerance,
 ) -> Matrix<n> {
   Blend(Transform(start), Transform(end), tolerance).at(0.5).linear
-}
-
-fn stored_as_f32<n>(take matrix: Matrix<n>) -> Matrix<n> {
-  for edit row in matrix {
-    for edit x in row { x = F64(F32(x)) }
-  }
-
-  matrix
 }
 
 test "a sheared shape makes a half turn counterclockwise, there and back" {
@@ -55,7 +47,7 @@ test "a sprite makes a half turn counterclockwise from every whole degree" {
   for degrees in 0..360 {
     (start, end, expected) = (sprite(degrees), sprite(degrees + 180), sprite(degrees + 90))
     expect is_near_matrix(halfway(start, end), expected)
-    rounded = halfway(stored_as_f32(start), stored_as_f32(end), f32_tolerance)
+    rounded = halfway(Storage.as_f32.matrix(start), Storage.as_f32.matrix(end), f32_tolerance)
     expect is_near_matrix(rounded, expected, 1e-6)
   }
 }
@@ -171,7 +163,11 @@ test "a needle as thin as the README allows still goes the right way round" (see
   expect is_near_matrix(halfway(fine, product(half, fine)), product(quarter, fine), 1e-9)
 
   coarse = samples.with_stretches(edit rng, [1.0, 0.02, 0.02 * depth])
-  frame = halfway(stored_as_f32(coarse), stored_as_f32(product(half, coarse)), f32_tolerance)
+  frame = halfway(
+    Storage.as_f32.matrix(coarse),
+    Storage.as_f32.matrix(product(half, coarse)),
+    f32_tolerance,
+  )
   expect is_near_matrix(frame, product(quarter, coarse), 1e-5)
 }
 

@@ -1,11 +1,12 @@
 // Matrices that lean toward the hard cases: ties, exact and near flatness, and extreme sizes.
 
+import affine { default_tolerance, f32_tolerance }
 import math { pi }
 import random { Rng }
 import ./plain { diagonal, product }
 
 // The smallest that's allowed, the two that have names, and a coarse one.
-pub const tolerances: [F64; 4] = [1e-12, 1e-9, 1e-5, 0.01]
+pub const tolerances: [F64; 4] = [1e-12, default_tolerance, f32_tolerance, 0.01]
 
 // No matrix of these has a stretch that's too large for an F64.
 pub type Entry = F64 where -5e307 <= it <= 5e307
@@ -16,6 +17,39 @@ pub fn from_entries<n>(entries: [[Entry; n]; n]) -> [[F64; n]; n] {
     for j in 0..n { rows[i][j] = entries[i][j] }
   }
 
+  rows
+}
+
+// Ways to keep a number, each with the error that it leaves in one of about 1.
+pub table Storage | noise: F64 {
+  as_f64          | 1e-15
+  as_f32          | 1e-7
+  to_six_places   | 5e-7
+}
+
+// Each way with the tolerances that suit it.
+pub const precisions: List<(Storage, F64)> = [
+  (:as_f64, 1e-12),
+  (:as_f64, default_tolerance),
+  (:as_f64, 0.01),
+  (:as_f32, f32_tolerance),
+  (:to_six_places, f32_tolerance),
+]
+
+pub fn Storage.vector<n>(self, take components: [F64; n]) -> [F64; n] {
+  for edit x in components {
+    x = match self {
+      :as_f64 => x
+      :as_f32 => F64(F32(x))
+      :to_six_places => x.to_fixed(6).to_float() else panic("a finite number reads back")
+    }
+  }
+
+  components
+}
+
+pub fn Storage.matrix<n>(self, take rows: [[F64; n]; n]) -> [[F64; n]; n] {
+  for edit row in rows { row = @vector(row) }
   rows
 }
 
