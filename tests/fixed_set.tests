@@ -46,6 +46,11 @@ test "a fixed point that's too far away for an F64 is reported" {
   expect Transform(diagonal([1.001, 2.0]), [1e308, 0]).fixed_set() fails NotFinite {}
 }
 
+test "a slide that's too long for an F64 is reported" {
+  expect Transform([[1, 3], [0, 0]], [0, 1e308]).fixed_set() fails NotFinite {}
+  expect Transform([[1, 0, 3], [0, 1, 0], [0, 0, 0]], [0, 0, 1e308]).fixed_set() fails NotFinite {}
+}
+
 test "a fixed set is found wherever it's placed" (seed: u64) {
   var rng = random.new(seed)
   (frame, pivot) = (samples.rotation<3>(edit rng), samples.vector<3>(edit rng))
@@ -192,14 +197,95 @@ test "a center, a shear and a translation are told apart, however they were stor
   }
 }
 
-test "for hard matrices, what's reported moves just as reported" (seed: u64) {
+test "the gentlest screw that the tolerance can see still has an axis" (seed: u64) {
   var rng = random.new(seed)
-  for matrix in samples.matrices<2>(seed) {
-    expect_as_reported(Transform(matrix, samples.vector_from<2>(edit rng, [0, 0, 1, -3])))
+  for (storage, tolerance) in samples.precisions {
+    [axis, across, _] = samples.rotation<3>(edit rng)
+    for angle in [1.5 * tolerance, -30 * tolerance] {
+      screw = Transform(storage.matrix(plain.turn_about<3>(axis, angle)), step(axis, across, angle))
+      expect screw.fixed_set(tolerance) is :sliding_line(_, slide)
+        and is_near(slide, axis, 3 * storage.noise / angle.abs())
+      expect_as_reported(screw, tolerance)
+    }
+  }
+}
+
+test "a glide is found until its mirror is so slanted that it's a shear" {
+  tolerance = each(samples.tolerances)
+  slant = 1 / tolerance
+  expect Transform([[1, slant], [0, -1]], [0, 2]).fixed_set(tolerance)
+      is :sliding_line(found, slide)
+    and is_line(found, [0, 1], [1, 0])
+    and is_near(slide, [slant, 0], 1e-13 * slant)
+  expect Transform([[1, 4 * slant], [0, -1]], [0, 2]).fixed_set(tolerance) == :nowhere
+}
+
+test "noise doesn't turn a faint shear into a glide" (seed: u64) {
+  var rng = random.new(seed)
+  for storage in Storage.all {
+    frame = samples.rotation<3>(edit rng)
+    local = [[1.0, 0.0, 0.001], [0.0, pick(edit rng, [1, 2]), 0.0], [0.0, 0.0, 1.0]]
+    linear = storage.matrix(product(plain.transpose(frame), product(local, frame)))
+    expect Transform(linear, frame[2]).fixed_set(affine.f32_tolerance) == :nowhere
+  }
+}
+
+test "a stretch, a shift or a drift counts as none up to the tolerance" {
+  tolerance = each(samples.tolerances)
+  amount = tolerance * each(0.9, 1.1)
+  is_noise = amount < tolerance
+  (identity, mirror) = (diagonal([1.0, 1.0]), diagonal([1.0, -1.0]))
+  expect (Transform(diagonal([1.0, 1 + amount])).fixed_set(tolerance) == :everywhere) == is_noise
+  expect (Transform(identity, [0.6 * amount, 0.8 * amount]).fixed_set(tolerance) == :everywhere)
+    == is_noise
+  expect (Transform(mirror, [amount, 0]).fixed_set(tolerance) is :line(_)) == is_noise
+
+  // Beside a long shift, a drift is measured against that.
+  expect (Transform(mirror, [1000 * amount, 1000]).fixed_set(tolerance) is :line(_)) == is_noise
+}
+
+test "every sign matrix has the kind of fixed set that exact arithmetic says" {
+  for matrix in samples.every_sign_matrix<2>() {
+    for shift in [[1.0, 0.0], [1.0, 1.0], [1.0, -2.0]] { expect_exact_kind(matrix, shift) }
   }
 
-  for matrix in samples.matrices<3>(seed) {
-    expect_as_reported(Transform(matrix, samples.vector_from<3>(edit rng, [0, 0, 1, -3])))
+  for matrix in samples.every_sign_matrix<3>() {
+    for shift in [[1.0, 0.0, 0.0], [1.0, -2.0, 3.0]] { expect_exact_kind(matrix, shift) }
+  }
+}
+
+fn expect_exact_kind<n>(matrix: Matrix<n>, shift: Vector<n>) {
+  var displacement = matrix
+  for i in 0..n { displacement[i][i] -= 1 }
+  columns = copy plain.transpose(displacement)[..]
+  moving_count = plain.rank(columns)
+  has_fixed_point = plain.rank(columns + [shift]) == moving_count
+
+  // A shear displaces points along a direction that it fixes, so displacing twice loses rank.
+  is_shear = plain.rank(product(displacement, displacement)) < moving_count
+  (still_count, does_slide) = (n - moving_count, not has_fixed_point and not is_shear)
+  expect match Transform(matrix, shift).fixed_set() {
+    :everywhere => false
+    :point(_) => has_fixed_point and still_count == 0
+    :line(_) => has_fixed_point and still_count == 1
+    :plane(_) => has_fixed_point and still_count == 2
+    :sliding_line(_, _) => does_slide and still_count == 1
+    :sliding_plane(_, _) => does_slide and still_count == 2 and n == 3
+    :nowhere => not has_fixed_point and (is_shear or moving_count == 0)
+  }
+}
+
+test "for hard matrices, what's reported moves just as reported" (seed: u64) {
+  var rng = random.new(seed)
+  shifts = [0.0, 0.0, 1.0, -3.0]
+  for tolerance in samples.tolerances {
+    for matrix in samples.matrices<2>(seed) {
+      expect_as_reported(Transform(matrix, samples.vector_from<2>(edit rng, shifts)), tolerance)
+    }
+
+    for matrix in samples.matrices<3>(seed) {
+      expect_as_reported(Transform(matrix, samples.vector_from<3>(edit rng, shifts)), tolerance)
+    }
   }
 }
 
@@ -218,21 +304,22 @@ test "for every sign matrix, what's reported moves just as reported, and a fixed
   }
 }
 
-fn expect_as_reported<n>(transform: Transform<n>) {
+fn expect_as_reported<n>(transform: Transform<n>, tolerance: Tolerance = 1e-9) {
   still = [0.0; n]
-  match transform.fixed_set() {
-    :everywhere => for point in diagonal([1.0; n]) { expect_moved(transform, point, still) }
-    :point(point) => expect_moved(transform, point, still)
-    :line(line) => for point in points_on_line(line) { expect_moved(transform, point, still) }
-    :plane(plane) => for point in points_on_plane(plane) { expect_moved(transform, point, still) }
-    :sliding_line(line, slide) => for point in points_on_line(line) {
-      expect_moved(transform, point, slide)
+  (points, slide): (List<Vector<n>>, Vector<n>) = match transform.fixed_set(tolerance) {
+    :everywhere => (copy diagonal([1.0; n])[..], still)
+    :point(point) => ([point], still)
+    :line(line) => (points_on_line(line), still)
+    :plane(plane) => (points_on_plane(plane), still)
+    :sliding_line(line, along) => (points_on_line(line), along)
+    :sliding_plane(plane, along) => (points_on_plane(plane), along)
+    :nowhere => {
+      expect plain.length(transform.shift) > tolerance
+      return
     }
-    :sliding_plane(plane, slide) => for point in points_on_plane(plane) {
-      expect_moved(transform, point, slide)
-    }
-    :nowhere => expect transform.shift != still
   }
+
+  for point in points { expect_moved(transform, point, slide, tolerance) }
 }
 
 fn points_on_line<n>(line: Line<n>) -> List<Vector<n>> {
@@ -245,9 +332,14 @@ fn points_on_plane<n>(plane: Plane<n>) -> List<Vector<n>> {
 }
 
 // The error allowed is the tolerance on the shift and on a unit step, and the rounding in `apply`.
-fn expect_moved<n>(transform: Transform<n>, point: Vector<n>, slide: Vector<n>) {
+fn expect_moved<n>(
+  transform: Transform<n>,
+  point: Vector<n>,
+  slide: Vector<n>,
+  tolerance: Tolerance,
+) {
   distance = max(1.0, plain.largest_entry(diagonal(point)))
   rounding = 1e-14 * distance * max(1.0, plain.largest_entry(transform.linear))
-  error = 1e-9 * (1.0 + max(1.0, dot(transform.shift, transform.shift).sqrt())) + rounding
+  error = tolerance * (1.0 + max(1.0, dot(transform.shift, transform.shift).sqrt())) + rounding
   expect is_near(transform.apply(point), step(point, slide, 1), error)
 }

@@ -109,6 +109,22 @@ pub fn determinant<n>(m: [[F64; n]; n]) -> F64 {
   sum
 }
 
+// How many dimensions the vectors span. It never divides, so it's exact for small whole numbers.
+pub fn rank<n>(vectors: [[F64; n]]) -> Int {
+  var rest = copy vectors, count = 0
+  for i in 0..n {
+    at = rest.find_where(vector => vector[i] != 0.0) else continue
+    pivot = rest.remove(at)
+    count += 1
+    for edit vector in rest {
+      lead = vector[i]
+      for j in 0..n { vector[j] = vector[j] * pivot[i] - pivot[j] * lead }
+    }
+  }
+
+  count
+}
+
 // The larger a rotation's trace, the smaller its angle.
 pub fn diagonal_sum<n>(matrix: [[F64; n]; n]) -> F64 {
   var sum = 0.0
