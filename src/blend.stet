@@ -77,9 +77,7 @@ pub fn Blend.at(self, fraction: F64) -> Transform<n> fails FractionOutOfRange | 
 }
 
 fn motion_between<n>(start: Analysis<n>, end: Analysis<n>, tolerance: Tolerance) -> Motion<n> {
-  // A flat end has a choice of orientations, and follows the end that has less choice.
-  leader = if start.kept.size >= end.kept.size { start } else { end }
-  reference = leader.orientation(algebra.identity<n>())
+  reference = reference_orientation(start, end, tolerance)
   (from, to) = (start.orientation(reference), end.orientation(reference))
   turn = rotations.from_matrix(algebra.multiply(to, algebra.transpose(from)))
   Motion {
@@ -89,6 +87,29 @@ fn motion_between<n>(start: Analysis<n>, end: Analysis<n>, tolerance: Tolerance)
     turn_axis: turn.axis(),
     turn_angle: angle_to_sweep(turn, tolerance),
   }
+}
+
+// A flat end has a choice of orientations, and follows the end that has less choice.
+fn reference_orientation<n>(
+  start: Analysis<n>,
+  end: Analysis<n>,
+  tolerance: Tolerance,
+) -> Matrix<n> {
+  leader = if start.kept.size >= end.kept.size { start } else { end }
+  var inputs = leader.inputs(), outputs = leader.outputs()
+
+  // A line in space can spin about itself. The turn to another line is smallest if the plane of the
+  // two inputs goes to the plane of the two outputs. If either pair is parallel, any spin is as
+  // good.
+  if n == 3 and start.kept is [_] and end.kept is [last] {
+    (input, output) = (frames.reject(last.input, inputs), frames.reject(last.output, outputs))
+    if min(algebra.length(input), algebra.length(output)) > tolerance {
+      inputs.push(algebra.normalize(input))
+      outputs.push(algebra.normalize(output))
+    }
+  }
+
+  frames.orthogonal_map(inputs, outputs, algebra.identity<n>())
 }
 
 // Returns how far to go about `turn.axis()`. That's the short way, except near a half turn, where

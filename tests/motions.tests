@@ -1,6 +1,7 @@
 // Draws whole motions, and expects the blend of each one's ends to retrace it.
 
 import affine { Blend, Matrix, Tolerance, Transform, Vector }
+import math { pi }
 import random { Rng }
 import ./plain { diagonal, image, is_near, is_near_matrix, product }
 import ./samples { Storage, pick }
@@ -105,5 +106,45 @@ test "a blend retraces a motion between two flat shapes" (seed: u64) {
 
   for (first, last) in [(2, 2), (2, 1), (2, 0), (1, 0), (0, 0)] {
     expect_retraced(any_motion<3>(edit rng, first, last))
+  }
+}
+
+test "a line in space becomes another by the smallest turn that fits both" (seed: u64) {
+  var rng = random.new(seed)
+  (axes, orientation) = (samples.rotation<3>(edit rng), samples.rotation<3>(edit rng))
+
+  // The kept directions are one angle apart, and their images are another. No turn that's smaller
+  // than the difference could make up for that.
+  apart = pick(edit rng, [0, pi / 2, 0.2 + 2.7 * rng.float()])
+  images_apart = pick(edit rng, [apart, 0.2 + 2.7 * rng.float()])
+  last_axes = product(plain.turn_about<3>([0, 0, 1], -apart), axes)
+  expect_retraced(Motion<3> {
+    stretches: (stretch_along(edit rng, axes, 1), stretch_along(edit rng, last_axes, 1)),
+    orientation,
+    axis: image(orientation, axes[2]),
+    angle: images_apart - apart,
+    shifts: ([0, 0, 0], [1, 2, 3]),
+  })
+}
+
+test "a shape that's scaled from one of its axes to another doesn't twist" {
+  tilt = plain.turn_about<3>([1, 2, 3], 2)
+  (start, end) =
+    (product(tilt, diagonal([2.0, 0.0, 0.0])), product(tilt, diagonal([0.0, 4.0, 0.0])))
+  frame = Blend(Transform(start), Transform(end)).at(0.5)
+  expect is_near_matrix(frame.linear, product(tilt, diagonal([1.0, 2.0, 0.0])))
+}
+
+test "noise doesn't choose how a shape opens out between two flattenings onto one line" (
+  seed: u64,
+) {
+  var rng = random.new(seed)
+  tilt = plain.turn_about<3>(samples.rotation<3>(edit rng)[0], 1)
+  start = product(tilt, [[1, 0, 0], [0, 0, 0], [0, 0, 0]])
+  end = product(tilt, [[0.7, 1.3, 0], [0, 0, 0], [0, 0, 0]])
+  expected = Blend(Transform(start), Transform(end)).at(0.5)
+  for (storage, tolerance) in samples.precisions {
+    blend = Blend(Transform(storage.matrix(start)), Transform(storage.matrix(end)), tolerance)
+    expect is_same_pose(blend.at(0.5), expected, 100 * storage.noise)
   }
 }
