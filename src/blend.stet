@@ -67,6 +67,14 @@ pub fn Blend.at(self, fraction: F64) -> Transform<n> fails FractionOutOfRange | 
   claim if fraction == 1.0 { succeeds and identical(result, @end) }
   claim (fails FractionOutOfRange) == not (0.0 <= fraction <= 1.0)
 
+  // What the ends share doesn't jitter.
+  claim if succeeds and @start.linear == @end.linear { result.linear == @start.linear }
+  claim if succeeds {
+    every i in 0..n {
+      @start.shift[i] != @end.shift[i] or result.shift[i] == @start.shift[i]
+    }
+  }
+
   if not (0.0 <= fraction <= 1.0) { fail FractionOutOfRange { fraction } }
   if fraction == 0.0 { return @start }
   if fraction == 1.0 { return @end }

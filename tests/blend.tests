@@ -1,10 +1,11 @@
 import affine {
-  Blend, FractionOutOfRange, Matrix, NotFinite, OppositeHandedness, Rotation, Transform,
+  Blend, FractionOutOfRange, Matrix, NotFinite, OppositeHandedness, Rotation, Tolerance, Transform,
 }
 import math { pi }
 import random { Rng }
+import ./exact
 import ./plain { diagonal, is_near_matrix, product, turn }
-import ./samples
+import ./samples { Entry }
 
 fn halfway<n>(start: Matrix<n>, end: Matrix<n>) -> Matrix<n> {
   Blend(Transform(start), Transform(end)).at(0.5).linear
@@ -104,19 +105,49 @@ test "a blend of hard matrices returns its ends, approaches them, and keeps thei
 ) {
   planar = samples.matrices<2>(seed)
   spatial = samples.matrices<3>(seed)
-  for i in 1..planar.size {
-    expect_joined(Transform(planar[i - 1]), Transform(planar[i], planar[i][0]))
-  }
+  for tolerance in samples.tolerances {
+    for i in 1..planar.size {
+      expect_joined(Transform(planar[i - 1]), Transform(planar[i], planar[i][0]), tolerance)
+    }
 
-  for i in 1..spatial.size {
-    expect_joined(Transform(spatial[i - 1]), Transform(spatial[i], spatial[i][0]))
+    for i in 1..spatial.size {
+      expect_joined(Transform(spatial[i - 1]), Transform(spatial[i], spatial[i][0]), tolerance)
+    }
   }
 }
 
-fn expect_joined<n>(start: Transform<n>, end: Transform<n>) {
-  hands = [start.handedness(), end.handedness()]
-  if hands.has(:mirrored) and hands.has(:unmirrored) { return }
-  blend = Blend(start, end)
+test "any two matrices of the plane are joined, at any tolerance" (
+  start: [[Entry; 2]; 2],
+  end: [[Entry; 2]; 2],
+  tolerance: Tolerance,
+) {
+  expect_joined(
+    Transform(samples.from_entries(start)),
+    Transform(samples.from_entries(end)),
+    tolerance,
+  )
+}
+
+test "any two matrices of space are joined, at any tolerance" (
+  start: [[Entry; 3]; 3],
+  end: [[Entry; 3]; 3],
+  tolerance: Tolerance,
+) {
+  expect_joined(
+    Transform(samples.from_entries(start)),
+    Transform(samples.from_entries(end)),
+    tolerance,
+  )
+}
+
+fn expect_joined<n>(start: Transform<n>, end: Transform<n>, tolerance: Tolerance) {
+  hands = [start.handedness(tolerance), end.handedness(tolerance)]
+  if hands.has(:mirrored) and hands.has(:unmirrored) {
+    expect Blend(start, end, tolerance) fails OppositeHandedness {}
+    return
+  }
+
+  blend = Blend(start, end, tolerance)
   expect blend.at(0) == start and blend.at(1) == end
 
   error = 1e-13 * max(plain.largest_entry(start.linear), plain.largest_entry(end.linear)) + 1e-322
@@ -126,6 +157,12 @@ fn expect_joined<n>(start: Transform<n>, end: Transform<n>) {
   // An end may be right at the edge of flatness, so the frames get a little room for rounding.
   if hands.has(:flat) { return }
   for step in 1..5 {
-    expect blend.at(F64(step) / 5).handedness(0.999e-9) == hands[0]
+    frame = blend.at(F64(step) / 5)
+    if Tolerance.of(0.999 * tolerance) is some(finer) { expect frame.handedness(finer) == hands[0] }
   }
+
+  // This trusts nothing that the package says about the frame.
+  middle = blend.at(0.5).linear
+  expect exact.determinant_sign(middle) == exact.determinant_sign(start.linear)
+  expect exact.relative_stretches(middle)[n - 1] > 0.495 * tolerance
 }
