@@ -84,13 +84,25 @@ pub fn Blend.at(self, fraction: F64) -> Transform<n> fails FractionOutOfRange | 
   Transform.new(linear, algebra.mix(@start.shift, @end.shift, fraction))
 }
 
+// Near underflow, rounding can take up to nine times `smallest_positive` off a frame's thinnest
+// stretch, and so collapse it. Adding this makes up for that, and changes no number over 1e-306.
+const underflow_margin = 10 * smallest_positive
+
 fn motion_between<n>(start: Analysis<n>, end: Analysis<n>, tolerance: Tolerance) -> Motion<n> {
   reference = reference_orientation(start, end, tolerance)
   (from, to) = (start.orientation(reference), end.orientation(reference))
   turn = rotations.from_matrix(algebra.multiply(to, algebra.transpose(from)))
+  var start_stretch = start.without_orientation(from), end_stretch = end.without_orientation(to)
+  if not start.is_flat() and not end.is_flat() {
+    for i in 0..n {
+      start_stretch[i][i] += underflow_margin
+      end_stretch[i][i] += underflow_margin
+    }
+  }
+
   Motion {
-    start_stretch: start.without_orientation(from),
-    end_stretch: end.without_orientation(to),
+    start_stretch,
+    end_stretch,
     start_orientation: from,
     turn_axis: turn.axis(),
     turn_angle: angle_to_sweep(turn, tolerance),

@@ -140,6 +140,30 @@ test "any two matrices of space are joined, at any tolerance" (
   )
 }
 
+test "a frame near underflow isn't rounded flat, or inside out" {
+  expect_joined(
+    Transform([[0, 1e-323], [1e-320, 1e-320]]),
+    Transform(diagonal([5e-324, -5e-324])),
+    1e-9,
+  )
+  expect_joined(
+    Transform([[-5e-324, 5e-324], [0, -5e-324]]),
+    Transform([[4e-323, 3e-323], [4e-323, 3.5e-323]]),
+    1e-9,
+  )
+}
+
+test "matrices near underflow are joined" (seed: u64) {
+  (planar, spatial) = (samples.underflowing<2>(seed), samples.underflowing<3>(seed))
+  for i in 1..planar.size {
+    expect_joined(Transform(planar[i - 1]), Transform(planar[i]), 1e-9)
+  }
+
+  for i in 1..spatial.size {
+    expect_joined(Transform(spatial[i - 1]), Transform(spatial[i]), 1e-9)
+  }
+}
+
 fn expect_joined<n>(start: Transform<n>, end: Transform<n>, tolerance: Tolerance) {
   hands = [start.handedness(tolerance), end.handedness(tolerance)]
   if hands.has(:mirrored) and hands.has(:unmirrored) {
