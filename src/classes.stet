@@ -33,7 +33,11 @@ pub fn Transform.classify(self, tolerance: Tolerance = default_tolerance) -> Cla
   }
 
   if largest - smallest <= tolerance * largest { return :similarity }
-  if has_perpendicular_columns(analysis.scaled, tolerance) { :shear_free } else { :general }
+  if has_perpendicular_columns(analysis.scaled, tolerance * largest) {
+    :shear_free
+  } else {
+    :general
+  }
 }
 
 // Returns the matrix that says how far the linear map moves each point.
@@ -41,11 +45,13 @@ fn Transform.displacement(self) -> Matrix<n> {
   matrix_by<n>((i, j) => if i == j { @linear[i][j] - 1.0 } else { @linear[i][j] })
 }
 
-fn has_perpendicular_columns<n>(matrix: Matrix<n>, tolerance: F64) -> Bool {
+// Whether the shorter of each two columns is within `noise` of being at right angles to the longer.
+// Their angle won't do, since a short column that was written to six places has few digits left.
+fn has_perpendicular_columns<n>(matrix: Matrix<n>, noise: F64) -> Bool {
   for i in 0..n {
     for j in 0..i {
       (a, b) = (algebra.column(matrix, i), algebra.column(matrix, j))
-      if algebra.dot(a, b).abs() > tolerance * algebra.length(a) * algebra.length(b) {
+      if algebra.dot(a, b).abs() > noise * max(algebra.length(a), algebra.length(b)) {
         return false
       }
     }

@@ -22,7 +22,7 @@ test class_of {
   [[0, 0], [0, 0]], [1, 2]                          => :flat
 }
 
-test "the class survives a rotation, and storage as F32" (seed: u64) {
+test "the class survives a rotation, and storage as F32 or to six places" (seed: u64) {
   var rng = random.new(seed)
   rotation = samples.rotation<3>(edit rng)
   cases: List<(Matrix<3>, Class)> = [
@@ -37,7 +37,13 @@ test "the class survives a rotation, and storage as F32" (seed: u64) {
   for (matrix, class) in cases {
     rotated = product(rotation, matrix)
     expect Transform(rotated, [1, 2, 3]).classify() == class
-    expect Transform(Storage.as_f32.matrix(rotated), [1, 2, 3]).classify(affine.f32_tolerance)
-      == class
+    for storage in Storage.all {
+      expect Transform(storage.matrix(rotated), [1, 2, 3]).classify(affine.f32_tolerance) == class
+    }
   }
+}
+
+test "a thin sprite that's written to six places has no shear" {
+  sprite = Transform([[0.866025, -0.005], [0.5, 0.00866]])
+  expect sprite.classify(affine.f32_tolerance) == :shear_free
 }

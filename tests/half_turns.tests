@@ -49,6 +49,12 @@ test "a sprite makes a half turn counterclockwise from every whole degree" {
     expect is_near_matrix(halfway(start, end), expected)
     rounded = halfway(Storage.as_f32.matrix(start), Storage.as_f32.matrix(end), f32_tolerance)
     expect is_near_matrix(rounded, expected, 1e-6)
+    text = Storage.to_six_places
+    expect is_near_matrix(
+      halfway(text.matrix(start), text.matrix(end), f32_tolerance),
+      expected,
+      2e-6,
+    )
   }
 }
 

@@ -1,0 +1,77 @@
+// Matrices that have lost digits in a file, down to the limits that README.md gives.
+
+import affine { Class, Handedness, Matrix, Transform, f32_tolerance }
+import random
+import ./plain { diagonal, image, is_near, is_near_matrix, product }
+import ./samples { Storage }
+
+test "a shape as small as 0.3 keeps its class and its handedness" (seed: u64) {
+  var rng = random.new(seed)
+  cases: List<([F64; 3], Class, Handedness)> = [
+    ([1, 1, -1], :isometry, :mirrored),
+    ([0.3, 0.3, 0.3], :similarity, :unmirrored),
+    ([0.3, 0.3, 0], :flat, :flat),
+    ([0.3, 0, 0], :flat, :flat),
+  ]
+  for (stretches, class, hand) in cases {
+    matrix = samples.with_stretches(edit rng, stretches)
+    for storage in Storage.all {
+      stored = Transform(storage.matrix(matrix))
+      expect stored.classify(f32_tolerance) == class and stored.handedness(f32_tolerance) == hand
+
+      lost = stored.flattening(f32_tolerance)?.lost else []
+      expect lost.size == stretches.count(stretch => stretch == 0.0)
+      expect lost.all(direction => is_near(image(matrix, direction), [0, 0, 0], 10 * storage.noise))
+    }
+  }
+}
+
+test "a smaller shape needs a tolerance of 3e-6 over its size, if it's written to six places" (
+  seed: u64,
+) {
+  var rng = random.new(seed)
+  for size in [0.01, 1e-4] {
+    cases: List<(F64, Class)> = [(size, :similarity), (0, :flat)]
+    for (depth, class) in cases {
+      matrix = Storage.to_six_places.matrix(samples.with_stretches(edit rng, [size, size, depth]))
+      expect Transform(matrix).classify(3e-6 / size) == class
+    }
+  }
+}
+
+test "the values that a stored matrix was built from come back, and noise gets no stretch" (
+  seed: u64,
+) {
+  var rng = random.new(seed)
+  rotation = samples.rotation<3>(edit rng)
+  stretch = [1.0, samples.pick(edit rng, [0, 0.5]), 3.0]
+  [xy, xz] = samples.vector<2>(edit rng)
+  matrix = product(rotation, product(diagonal(stretch), [[1, xy, xz], [0, 1, 0], [0, 0, 1]]))
+  for storage in Storage.all {
+    (factors, error) =
+      (Transform(storage.matrix(matrix)).factors(f32_tolerance), 30 * storage.noise)
+    expect is_near_matrix(factors.rotation.matrix, rotation, error) and factors.reflection is none
+    expect is_near(factors.stretch, stretch, error) and is_near(factors.shear, [xy, xz, 0], error)
+    expect (factors.stretch[1] == 0.0) == (stretch[1] == 0.0)
+  }
+}
+
+test "the polar factors that a stored matrix was built from come back" (seed: u64) {
+  var rng = random.new(seed)
+  (rotation, axes) = (samples.rotation<3>(edit rng), samples.rotation<3>(edit rng))
+  amounts = diagonal([1.0, samples.pick(edit rng, [0, 0.5]), 3.0])
+  stretch = product(plain.transpose(axes), product(amounts, axes))
+  for storage in Storage.all {
+    polar = Transform(storage.matrix(product(rotation, stretch))).polar(f32_tolerance)
+    expect is_near_matrix(polar.rotation.matrix, rotation, 10 * storage.noise)
+    expect is_near_matrix(polar.stretch, stretch, 10 * storage.noise) and polar.reflection is none
+  }
+}
+
+test "a stretch of 100 that's stored as F32 still has its fixed plane" (seed: u64) {
+  var rng = random.new(seed)
+  axes = samples.rotation<3>(edit rng)
+  matrix = product(plain.transpose(axes), product(diagonal([1.0, 1.0, 100.0]), axes))
+  expect Transform(Storage.as_f32.matrix(matrix)).fixed_set(f32_tolerance) is :plane(plane)
+    and plain.dot(plane.normal, axes[2]).abs().is_near(1, 1e-12)
+}
