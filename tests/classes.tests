@@ -47,3 +47,23 @@ test "a thin sprite that's written to six places has no shear" {
   sprite = Transform([[0.866025, -0.005], [0.5, 0.00866]])
   expect sprite.classify(affine.f32_tolerance) == :shear_free
 }
+
+test "each class reaches as far as the tolerance, and no further" {
+  tolerance = each(samples.tolerances)
+  amount = tolerance * each(0.9, 1.1)
+
+  // Each case is that far from the first class, and otherwise belongs to the second.
+  cases: List<(Transform<2>, Class, Class)> = [
+    (Transform(diagonal([1.0, 1.0]), [0.6 * amount, 0.8 * amount]), :identity, :translation),
+    (Transform(plain.turn(amount), [1, 2]), :translation, :rigid),
+    (Transform(diagonal([-1 - amount; 2])), :rigid, :similarity),
+    (Transform(diagonal([-1.0, 1 - amount])), :isometry, :shear_free),
+    (Transform(diagonal([40.0, 40 - 40 * amount])), :similarity, :shear_free),
+    (Transform([[40, 40 * amount], [0, 2]]), :shear_free, :general),
+    (Transform([[2, 0], [40 * amount, 40]]), :shear_free, :general),
+    (Transform(diagonal([40.0, 20 * amount])), :flat, :shear_free),
+  ]
+  for (transform, inside, outside) in cases {
+    expect transform.classify(tolerance) == if amount < tolerance { inside } else { outside }
+  }
+}

@@ -1,4 +1,6 @@
 import affine { NotAffine, NotFinite, Transform }
+import ./plain
+import ./samples
 
 test "a transform multiplies and then shifts" {
   expect Transform([[1, 2], [3, 4]], [10, 20]).apply([1, 1]) == [13.0, 27.0]
@@ -43,4 +45,16 @@ test "a homogeneous matrix may have a weight, and noise in its last row" {
 test "perspective and a weight of zero are refused" {
   last_row = each([0.0, 0.001, 1.0], [0.0, 0.0, 0.0])
   expect Transform<2>.from_homogeneous([[1, 0, 0], [0, 1, 0], last_row]) fails NotAffine {}
+}
+
+test "perspective along any axis is measured against the size of the weight" {
+  tolerance = each(samples.tolerances)
+  (weight, amount) = (each(0.001, -1.0, 1000.0), each(0.9, -0.9, 1.1, -1.1))
+  var rows = plain.diagonal([weight; 4])
+  rows[3][each(0..3)] = amount * tolerance * weight
+  if amount.abs() < 1 {
+    expect Transform<3>.from_homogeneous(rows, tolerance) == Transform<3>.identity()
+  } else {
+    expect Transform<3>.from_homogeneous(rows, tolerance) fails NotAffine {}
+  }
 }
