@@ -275,6 +275,16 @@ fn expect_exact_kind<n>(matrix: Matrix<n>, shift: Vector<n>) {
   }
 }
 
+test "a fixed point is found though `apply` would overflow on it" {
+  transform = Transform(
+    [[0, 0, 0], [4294967296, 0, 0], [0, 8.371160993642713e298, 2.1944496275174755e304]],
+    [1, -3, 0],
+  )
+  expect transform.fixed_set(1e-12) is :point(point)
+    and is_near(point, [1, 4294967293, -4294967293.0 / 262144], 1e-5)
+  expect_as_reported(transform, 1e-12)
+}
+
 test "for hard matrices, what's reported moves just as reported" (seed: u64) {
   var rng = random.new(seed)
   shifts = [0.0, 0.0, 1.0, -3.0]
@@ -341,5 +351,10 @@ fn expect_moved<n>(
   distance = max(1.0, plain.largest_entry(diagonal(point)))
   rounding = 1e-14 * distance * max(1.0, plain.largest_entry(transform.linear))
   error = tolerance * (1.0 + max(1.0, dot(transform.shift, transform.shift).sqrt())) + rounding
-  expect is_near(transform.apply(point), step(point, slide, 1), error)
+
+  // `apply` can overflow on the way, so both sides are scaled down by a power of two.
+  scale = (1.0).ldexp(-max(1.0, plain.largest_entry(transform.linear)).frexp().1)
+  moved =
+    step(image(product(diagonal([scale; n]), transform.linear), point), transform.shift, scale)
+  expect is_near(moved, step([0.0; n], step(point, slide, 1), scale), error * scale)
 }
