@@ -27,8 +27,8 @@ pub type Tolerance = F64 where 1e-12 <= it < 1.0
 // This suits matrices that were computed in F64.
 pub const default_tolerance: Tolerance = 1e-9
 
-// This suits matrices that have been stored as F32, or written to six decimal places with a largest
-// stretch of at least 0.3.
+// This suits matrices that have been stored as F32, or as text with six digits. Six decimal places
+// are enough if the largest stretch is at least 0.3.
 pub const f32_tolerance: Tolerance = 1e-5
 
 // An input holds a NaN or an infinity, or an answer is too large for an F64.

@@ -75,3 +75,23 @@ test "a stretch of 100 that's stored as F32 still has its fixed plane" (seed: u6
   expect Transform(Storage.as_f32.matrix(matrix)).fixed_set(f32_tolerance) is :plane(plane)
     and plain.dot(plane.normal, axes[2]).abs().is_near(1, 1e-12)
 }
+
+test "a shape that's written to six significant digits keeps its class" (seed: u64) {
+  var rng = random.new(seed)
+  cases: List<(F64, Class)> = [(1.6, :similarity), (0, :flat)]
+  for (depth, class) in cases {
+    matrix = to_six_digits(samples.with_stretches(edit rng, [1.6, 1.6, depth]))
+    expect Transform(matrix).classify(f32_tolerance) == class
+  }
+}
+
+// An entry of just over 1 loses the most.
+fn to_six_digits(take matrix: Matrix<3>) -> Matrix<3> {
+  for edit row in matrix {
+    for edit x in row {
+      x = x.round_to(if x.abs() < 1 { 6 } else { 5 })
+    }
+  }
+
+  matrix
+}
