@@ -2,6 +2,7 @@
 
 ## Open questions about the spec
 - **About which axis should a line in space make a half turn?** Its ends fit any axis across it. If it's reversed to within 1e-12, it takes the one nearest to a positive coordinate axis. Otherwise it takes the axis of the smallest turn, and the half-turn rule picks the way round. That keeps it with a figure that turns just short of half, but lets noise in the keyframes choose the axis.
+- **Should `fixed_set` refuse a matrix so large that rounding hides a unit step?** Today it answers, and what it calls fixed can move by an extra 1e-14 times the largest entry, times its distance from the origin. So `[[1e15, 1e15], [1e15, 1e15]]` is said to fix the line that it flattens, as a matrix a few roundings away does. That strains rule 7, but refusing would need a new kind of answer.
 
 ## Rules that always hold
 1. Multiplying my factors gives my matrix back, within the tolerance, even if it's flat.
@@ -21,8 +22,9 @@
 - A blend moves the image of the origin in a straight line, so it doesn't swing about any other pivot.
 - In a half turn's axis, a component under 1e-9 never wins a tie, since its sign is noise. It could only tie at a tolerance over 0.7.
 - An end that's only flat within the tolerance, such as a scale by (1, -1e-12), blends with either handedness.
-- A blend between a flat end and one that isn't flat turns as little as it can.
+- A blend between a flat end and one that isn't flat turns as little as it can. If both ends are flat, neither is taken as mirrored, so a scale by (1, 0) makes a half turn to reach one by (0, -1).
+- Two columns count as being at right angles, for `shear_free`, if moving the shorter by the tolerance times the largest stretch would make them so.
 - A shift counts as none if its length, in the caller's units, is at most the tolerance.
 - A line or a plane counts as fixed if it drifts by no more than the tolerance times the shift's length, or times 1 if that's more.
-- Entries under about 1e-308 have fewer digits, and are restored to within 1e-322 where the tolerance asks for less.
+- Entries under about 1e-308 have fewer digits, and are restored to within 1e-322 where the tolerance asks for less. Up to 5e-323 is added to such a stretch in `polar` or a blend, so that rounding can't reverse it.
 - If the largest stretch is beyond an F64 (about 1.8e308), then factoring, composing or a blend's inner frames can fail with `NotFinite`.
