@@ -56,6 +56,24 @@ test "the values that a stored matrix was built from come back, and noise gets n
   }
 }
 
+test "a sprite that's thin along x gets no shear from six places" {
+  // This is a stretch by (0.0001, 1), and then a turn of 40 degrees.
+  factors = Transform([[0.000077, -0.642788], [0.000064, 0.766044]]).factors(f32_tolerance)
+  expect is_near(factors.shear, [0], 1e-5) and is_near(factors.stretch, [0.0001, 1], 1e-6)
+  expect factors.rotation.angle().to_degrees().is_near(40, 1e-4)
+}
+
+test "a slanting shadow that's written to six places loses the axis that it was built without" {
+  // Its y column is three times its x column.
+  shadow = Transform([
+    [-0.145717, -0.437152, -0.155641],
+    [0.129104, 0.387311, -0.221528],
+    [0.045812, 0.137437, 0.129234],
+  ])
+  factors = shadow.factors(f32_tolerance)
+  expect is_near(factors.stretch, [0.2, 0, 0.3], 1e-6) and is_near(factors.shear, [3, 0, 0], 1e-5)
+}
+
 test "the polar factors that a stored matrix was built from come back" (seed: u64) {
   var rng = random.new(seed)
   (rotation, axes) = (samples.rotation<3>(edit rng), samples.rotation<3>(edit rng))
