@@ -1,7 +1,7 @@
 // Matrices that have lost digits in a file, down to the limits that README.md gives.
 
 import affine { Class, Handedness, Matrix, Transform, f32_tolerance }
-import random
+import random { Rng }
 import ./plain { diagonal, image, is_near, is_near_matrix, product }
 import ./samples { Storage }
 
@@ -72,6 +72,53 @@ test "a slanting shadow that's written to six places loses the axis that it was 
   ])
   factors = shadow.factors(f32_tolerance)
   expect is_near(factors.stretch, [0.2, 0, 0.3], 1e-6) and is_near(factors.shear, [3, 0, 0], 1e-5)
+}
+
+test "noise isn't magnified, whichever axes of a stored shape are thin or lost" (seed: u64) {
+  var rng = random.new(seed)
+  for _ in 0..10 {
+    expect_shape_found<2>(edit rng)
+    expect_shape_found<3>(edit rng)
+  }
+}
+
+// Draws a stretch times a shear. Only a lost axis is sheared, onto an axis before it.
+fn thin_shape<n>(edit rng: Rng) -> Matrix<n> {
+  sizes = [0.0, 0.0, 1e-4, 1e-3, 0.01, 0.3, 1.0]
+  var stretch = samples.vector_from<n>(edit rng, sizes)
+  stretch[rng.below(n)] = samples.pick(edit rng, [0.5, 1])
+  var shape = diagonal(stretch)
+  for j in 1..n {
+    i = rng.below(j)
+    if stretch[j] == 0.0 and stretch[i] != 0.0 {
+      shape[i][j] = samples.pick(edit rng, [-1, 1]) * samples.pick(edit rng, sizes)
+    }
+  }
+
+  shape
+}
+
+fn expect_shape_found<n>(edit rng: Rng) {
+  shape = thin_shape<n>(edit rng)
+  matrix = product(samples.rotation<n>(edit rng), shape)
+  for storage in Storage.all {
+    tolerance = if storage == :as_f64 { affine.default_tolerance } else { f32_tolerance }
+    (factors, error) = (Transform(storage.matrix(matrix)).factors(tolerance), 5 * storage.noise)
+    for i, stretch in factors.stretch {
+      expect stretch.is_near(shape[i][i], error) and (stretch == 0.0) == (shape[i][i] == 0.0)
+    }
+
+    // A shear is a ratio, so it can have as many digits as the stretch that it's divided by.
+    for at, shear in factors.shear {
+      (i, j) = [(0, 1), (0, 2), (1, 2)][at]
+      if shape[i][i] == 0.0 {
+        expect shear == 0.0
+      } else {
+        built = shape[i][j] / shape[i][i]
+        expect shear.is_near(built, (1 + built.abs()) * error / shape[i][i])
+      }
+    }
+  }
 }
 
 test "the polar factors that a stored matrix was built from come back" (seed: u64) {
