@@ -1,6 +1,7 @@
 # Notes
 
 ## Open questions about the spec
+- **Should a thin axis keep a shear that noise could explain?** Today it doesn't. Otherwise a sprite that's stretched by (0.0001, 1), turned and written to six places would get a shear of about 50, though `classify` calls it `shear_free`. The price is that F32 data, which has the digits to show a real shear there, loses it too at `f32_tolerance`. README.md gives the sizes.
 - **About which axis should a line in space make a half turn?** Its ends fit any axis across it. If it's reversed to within 1e-12, it takes the one nearest to a positive coordinate axis. Otherwise it takes the axis of the smallest turn, and the half-turn rule picks the way round. That keeps it with a figure that turns just short of half, but lets noise in the keyframes choose the axis.
 - **Should `fixed_set` refuse a matrix so large that rounding hides a unit step?** Today it answers, and what it calls fixed can move by an extra 1e-14 times the largest entry, times its distance from the origin. So `[[1e15, 1e15], [1e15, 1e15]]` is said to fix the line that it flattens, as a matrix a few roundings away does. That strains rule 7, but refusing would need a new kind of answer.
 
@@ -18,6 +19,7 @@
 - A mirrored transform reflects the axis that leaves the smallest rotation. In a tie, x comes before y and y before z.
 - A flat transform's factors have no reflection, and the smallest rotation that fits its stretches and shears.
 - In `factors`, the axis that gets a stretch of zero is one whose column depends on the columns before it.
+- `factors` may move a column by half the tolerance times the largest stretch: to lose it, to line it up with a later, longer one, or to square it to a later one that's over four times as long. It moves less where that could flatten the transform further.
 - A lost direction, a normal or a fixed line's direction is the one nearest to a positive coordinate axis.
 - A blend moves the image of the origin in a straight line, so it doesn't swing about any other pivot.
 - In a half turn's axis, a component under 1e-9 never wins a tie, since its sign is noise. It could only tie at a tolerance over 0.7.

@@ -56,6 +56,8 @@ pub fn length<n>(vector: Vector<n>) -> F64 {
   total
 }
 
+pub fn distance<n>(a: Vector<n>, b: Vector<n>) -> F64 { length(subtract(a, b)) }
+
 // The vector mustn't be zero.
 pub fn normalize<n>(vector: Vector<n>) -> Vector<n> {
   largest = largest_component(vector)

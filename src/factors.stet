@@ -41,7 +41,7 @@ pub fn Transform.factors(self, tolerance: Tolerance = default_tolerance) -> Fact
   var basis = frames.complement(analysis.outputs())
   columns = algebra.transpose(analysis.scaled)
   for i in 0..n {
-    rest = frames.reject(columns[i], basis)
+    rest = steadied_rest(columns[i], columns[i + 1..], basis, analysis.column_noise())
     length = algebra.length(rest)
 
     // Even three rests this short make less than a negligible stretch, so no kept direction is
@@ -64,6 +64,49 @@ pub fn Transform.factors(self, tolerance: Tolerance = default_tolerance) -> Fact
   orientation = frames.orthogonal_map(axes, directions, identity)
   (rotation, reflection) = split_reflection(orientation, analysis.handedness())
   Factors { shift: @shift, rotation, reflection, stretch, shear, flattening: analysis.flattening() }
+}
+
+// Returns the part of a column that's at right angles to the basis. Noise blurs a short one's
+// direction, and longer columns after it would magnify that into a huge shear. So it's moved by at
+// most `noise`, if that makes it zero, lines it up with one of those, or squares it to them.
+fn steadied_rest<n>(
+  column: Vector<n>,
+  later: [Vector<n>],
+  basis: [Vector<n>],
+  noise: F64,
+) -> Vector<n> {
+  rest = frames.reject(column, basis)
+  length = algebra.length(rest)
+  if length <= noise { return [0.0; n] }
+
+  var steadied = rest, across = copy basis
+  for other in later.sorted_by(other => -algebra.length(frames.reject(other, basis))) {
+    guide = frames.reject(other, across)
+    if algebra.length(guide) <= length { continue }
+    direction = algebra.normalize(guide)
+    lined_up = algebra.scale(direction, algebra.dot(rest, direction))
+    if algebra.distance(rest, lined_up) <= noise { return lined_up }
+
+    if algebra.length(guide) <= harmless_ratio * length { continue }
+    squared = frames.reject(steadied, [direction])
+    if algebra.distance(rest, squared) <= noise {
+      steadied = squared
+      across.push(direction)
+    }
+  }
+
+  steadied
+}
+
+// A column that's only this many times longer costs a shear less than one digit, so an ordinary
+// shape isn't squared, and keeps even a faint shear.
+const harmless_ratio = 4.0
+
+// How far `factors` may move each column. Even three such moves leave every kept stretch more than
+// negligible, so they can't flatten or mirror the map.
+fn Analysis.column_noise(self) -> F64 {
+  thinnest = @kept.last() else return 0.0
+  min(@negligible_stretch, (thinnest.stretch - @negligible_stretch) / 2.0)
 }
 
 // Multiplies the factors together. They may have been edited to any finite values.

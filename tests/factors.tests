@@ -108,9 +108,15 @@ fn expect_factored<n>(matrix: Matrix<n>, tolerance: Tolerance) {
   expect factors.stretch.count(stretch => stretch == 0.0) == lost_count
   expect factors.stretch.all(stretch => stretch >= 0.0)
 
-  // Unless something was lost, only rounding separates the two.
+  // Unless something was lost, only rounding may move a column that wasn't squared to a longer one.
   restored = factors.compose()
-  expect plain.is_restored(restored.linear, matrix, if lost_count == 0 { 1e-14 } else { tolerance })
+  (columns, size) = (plain.transpose(matrix), plain.largest_stretch(matrix))
+  for i, column in plain.transpose(restored.linear) {
+    squaring = if is_square_to_longer(factors, i, size) { tolerance / 2 } else { 0.0 }
+    error = if lost_count == 0 { 1e-14 + squaring } else { tolerance }
+    expect is_near(column, columns[i], error * size + 1e-322)
+  }
+
   expect restored.shift == transform.shift
   expect plain.is_restored(multiplied(factors), restored.linear, 1e-14)
   if factors.reflection is some(axis) {
@@ -118,16 +124,58 @@ fn expect_factored<n>(matrix: Matrix<n>, tolerance: Tolerance) {
   }
 }
 
+// Whether axis i has no shear from some later axis that was four times as long. That one may since
+// have been moved itself, but is still three times as long.
+fn is_square_to_longer<n>(factors: Factors<n>, i: Int, size: F64) -> Bool {
+  plain.transpose(stretched_shear(factors))[i + 1..].any(column => {
+    var length = 0.0
+    for x in column[i..] { length = length.hypot(x) }
+    rounding = 1e-14 * size + 1e-322
+    column[i].abs() <= rounding and length / 3 + rounding >= factors.stretch[i]
+  })
+}
+
 // This follows README.md, so that `factors` and `compose` can't agree on a mistake.
 fn multiplied<n>(factors: Factors<n>) -> Matrix<n> {
+  reflection = plain.reflection<n>(factors.reflection.map(axis => Int(axis)))
+  product(factors.rotation.matrix, product(reflection, stretched_shear(factors)))
+}
+
+fn stretched_shear<n>(factors: Factors<n>) -> Matrix<n> {
   var shear = diagonal([1.0; n])
   for at, amount in factors.shear {
     (row, column) = [(0, 1), (0, 2), (1, 2)][at]
     shear[row][column] = amount
   }
 
-  reflection = plain.reflection<n>(factors.reflection.map(axis => Int(axis)))
-  product(factors.rotation.matrix, product(reflection, product(diagonal(factors.stretch), shear)))
+  product(diagonal(factors.stretch), shear)
+}
+
+test "a thin axis keeps its shear, unless half the tolerance could hide it" {
+  tolerance = each(samples.tolerances)
+  amount = each(0.45, 0.55)
+
+  // This leaves the x column that many tolerances from being at right angles to the y column.
+  shear = amount * tolerance / (0.125 * 0.125)
+  found = Transform([[0.125, 0.125 * shear], [0, 1]]).factors(tolerance).shear
+  expect is_near(found, [if amount < 0.5 { 0.0 } else { shear }])
+}
+
+test "an axis that isn't thin keeps even a faint shear" {
+  expect Transform([[1, 1e-7], [0, 3.5]]).factors(affine.f32_tolerance).shear == [1e-7]
+}
+
+test "the factors of a shape that's only just solid aren't flat or inside out" (seed: u64) {
+  var rng = random.new(seed)
+  for tolerance in samples.tolerances {
+    // Each of the first two columns is a few tolerances long, and may be moved.
+    var shape = diagonal([0.0, 0.0, 1.0])
+    for edit row in shape {
+      for j in 0..2 { row[j] = 3 * tolerance * (rng.float() - 0.5) }
+    }
+
+    expect_factored(product(samples.rotation<3>(edit rng), shape), tolerance)
+  }
 }
 
 test "factors restore a matrix whose columns only just depend on each other" (seed: u64) {

@@ -108,14 +108,15 @@ fn expect_shape_found<n>(edit rng: Rng) {
       expect stretch.is_near(shape[i][i], error) and (stretch == 0.0) == (shape[i][i] == 0.0)
     }
 
-    // A shear is a ratio, so it can have as many digits as the stretch that it's divided by.
+    // A shear is a ratio, so it has only as many digits as the stretch that it's divided by. It
+    // also keeps the noise from an axis that's up to four times as long.
     for at, shear in factors.shear {
       (i, j) = [(0, 1), (0, 2), (1, 2)][at]
       if shape[i][i] == 0.0 {
         expect shear == 0.0
       } else {
         built = shape[i][j] / shape[i][i]
-        expect shear.is_near(built, (1 + built.abs()) * error / shape[i][i])
+        expect shear.is_near(built, (2 + built.abs()) * error / shape[i][i])
       }
     }
   }
