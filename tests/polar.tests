@@ -25,6 +25,11 @@ test "when the axes tie, x is reflected" {
   expect Transform(diagonal([-1.0, -1.0, -1.0])).polar().reflection == :x
 }
 
+test "y is reflected when it ties with z, though x ties with y" {
+  expect Transform([[2.8e-12, 1, 0], [0, 1.4e-12, -1], [1, 0, 0]]).polar().reflection == :y
+  expect Transform([[1.002e-12, 1, 0], [0, 4e-15, -1], [1, 0, 0]]).factors().reflection == :y
+}
+
 test "a flat transform gets the smallest rotation, and no reflection" {
   expect Transform([[0.0; 3]; 3]).polar().rotation.angle() == 0.0
   expect Transform([[1.0; 3]; 3]).polar().rotation.angle() < 1e-15
