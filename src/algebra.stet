@@ -73,6 +73,12 @@ pub fn best_axis<n>(scores: Vector<n>) -> Int {
 
   claim 0 <= result < n
 
+  // No axis clearly beats the winner, and each axis before it is clearly beaten.
+  claim if is_finite(scores) { scores.all(score => score <= scores[result] + 1e-12) }
+  claim if is_finite(scores) {
+    every i in 0..result { scores.any(score => score > scores[i] + 1e-12) }
+  }
+
   var best = 0
   for i in 1..n {
     if scores[i] > scores[best] + 1e-12 { best = i }
