@@ -79,12 +79,16 @@ pub fn best_axis<n>(scores: Vector<n>) -> Int {
     every i in 0..result { scores.any(score => score > scores[i] + 1e-12) }
   }
 
-  var best = 0
+  var highest = 0
   for i in 1..n {
-    if scores[i] > scores[best] + 1e-12 { best = i }
+    if scores[i] > scores[highest] { highest = i }
   }
 
-  best
+  for i in 0..highest {
+    if scores[highest] <= scores[i] + 1e-12 { return i }
+  }
+
+  highest
 }
 
 pub fn is_finite<n>(vector: Vector<n>) -> Bool { vector.all(x => x.is_finite()) }
