@@ -30,6 +30,11 @@ pub fn use_both_sizes(
 ) {
   use_everything(planar, tolerance, number)
   use_everything(spatial, tolerance, number)
+
+  // These exist only in space.
+  _ = Rotation<3>.from_axis_angle(spatial.shift, number)
+  _ = Rotation<3>.from_euler_angles(spatial.shift)
+  _ = Rotation<3>.from_quaternion([number; 4])
 }
 
 fn use_everything<n>(transform: Transform<n>, tolerance: Tolerance, number: F64) {
