@@ -2,8 +2,10 @@
 
 ## Open questions about the spec
 - **Should a thin axis keep a shear that noise could explain?** Today it doesn't. Otherwise a sprite that's stretched by (0.0001, 1), turned and written to six places would get a shear of about 50, though `classify` calls it `shear_free`. The price is that F32 data, which has the digits to show a real shear there, loses it too at `f32_tolerance`. README.md gives the sizes.
-- **About which axis should a line in space make a half turn?** Its ends fit any axis across it. If it's reversed to within 1e-12, it takes the one nearest to a positive coordinate axis. Otherwise it takes the axis of the smallest turn, and the half-turn rule picks the way round. That keeps it with a figure that turns just short of half, but lets noise in the keyframes choose the axis.
-- **Should `fixed_set` refuse a matrix so large that rounding hides a unit step?** Today it answers, and what it calls fixed can move by an extra 1e-14 times the largest entry, times its distance from the origin. So `[[1e15, 1e15], [1e15, 1e15]]` is said to fix the line that it flattens, as a matrix a few roundings away does. That strains rule 7, but refusing would need a new kind of answer.
+- **Should `fixed_set` forgive more drift in a hinge that's far from the origin?** Today drift is measured against the shift, which a slight turn keeps short. So a turn of 1 degree about a hinge 100 units away, written to six places, is a `sliding_line` more often than not at `f32_tolerance`. Measuring against the hinge's distance would make it a `line`, but would also call a gentle screw's axis fixed, against rule 7.
+- **Should a blend keep the mirror of two ends that are only flat within the tolerance?** Today it doesn't. A scale by (1, -t) makes a half turn to reach one by (-t, 1) if t is 1e-8, and no turn if t is 1e-10, which strains rule 8. Keeping the mirror would let the sign of noise choose the turn.
+- **About which axis should a line in space make a half turn?** Its ends fit any axis across it. If it's reversed to within 1e-12, it takes the one nearest to a positive coordinate axis. Otherwise it takes the axis of the smallest turn, and the half-turn rule picks the way round. That keeps it with a figure that turns just short of half, but lets noise in the keyframes choose the axis: even at `f32_tolerance`, noise of 1e-11 can swing a reversed x axis through +y instead of -z.
+- **Should `fixed_set` refuse a matrix so large that rounding hides a unit step?** Today it answers, and what it calls fixed can move by an extra 1e-14 times the largest entry, times its distance from the origin. So `[[3e14, 3e14], [3e14, 3e14]]` is said to fix the line that it flattens, as a matrix a few roundings away does. That strains rule 7, but refusing would need a new kind of answer.
 
 ## Rules that always hold
 1. Multiplying my factors gives my matrix back, within the tolerance, even if it's flat.

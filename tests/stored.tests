@@ -142,6 +142,32 @@ test "a stretch of 100 that's stored as F32 still has its fixed plane" (seed: u6
     and plain.dot(plane.normal, axes[2]).abs().is_near(1, 1e-12)
 }
 
+test "a distant hinge isn't called a screw, at the tolerance that its turn needs" (seed: u64) {
+  var rng = random.new(seed)
+  cases: List<(Storage, F64, F64)> = [
+    (:as_f32, 0.5, f32_tolerance),
+    (:to_six_places, 10, f32_tolerance),
+    (:to_six_places, 1, 1e-4),
+    (:to_six_places, 0.1, 1e-3),
+  ]
+  [axis, across, _] = samples.rotation<3>(edit rng)
+  for (storage, degrees, tolerance) in cases {
+    turn = plain.turn_about<3>(axis, degrees.to_radians())
+    var shift = image(turn, across)
+    for i in 0..3 { shift[i] = 10_000 * (across[i] - shift[i]) }
+    expect Transform(storage.matrix(turn), storage.vector(shift)).fixed_set(tolerance) is :line(_)
+  }
+}
+
+test "a stretch of 3 that's written to six significant digits still has its fixed plane" (
+  seed: u64,
+) {
+  var rng = random.new(seed)
+  axes = samples.rotation<3>(edit rng)
+  matrix = product(plain.transpose(axes), product(diagonal([1.0, 1.0, 3.0]), axes))
+  expect Transform(to_six_digits(matrix)).fixed_set(f32_tolerance) is :plane(_)
+}
+
 test "a shape that's written to six significant digits keeps its class" (seed: u64) {
   var rng = random.new(seed)
   cases: List<(F64, Class)> = [(1.6, :similarity), (0, :flat)]
