@@ -31,6 +31,11 @@ pub fn Transform.factors(self, tolerance: Tolerance = default_tolerance) -> Fact
 
   claim if succeeds { identical(result.flattening, @flattening(tolerance)) }
 
+  // Whoever goes by the class, and leaves the shear out, loses nothing.
+  claim if succeeds and @classify(tolerance) is not :general | :flat {
+    every shear in result.shear { identical(shear, 0.0) }
+  }
+
   analysis = @analyze(tolerance)
   identity = algebra.identity<n>()
   var stretch = [0.0; n], shear = [0.0; n * (n - 1) / 2]

@@ -1,7 +1,9 @@
 // An importer asks for the class, and unless it's `general`, keeps the factors without their shear.
 
-import affine { Transform, f32_tolerance }
-import ./plain { is_near, is_near_matrix }
+import affine { Matrix, Tolerance, Transform, f32_tolerance }
+import random { Rng }
+import ./plain { diagonal, is_near, is_near_matrix, product }
+import ./samples { Entry, Storage, pick }
 
 test "a thin shape has a shear only at a tolerance that calls it general" {
   thin = Transform([[0.001, 0.009], [0, 1]])
@@ -59,4 +61,83 @@ test "a faint shear is dropped just where the class ignores it" {
 test "a thin shape keeps a shear that the class can see" {
   node = Transform([[0.01, 0.005], [0, 1]])
   expect node.classify(f32_tolerance) == :general and node.factors(f32_tolerance).shear == [0.5]
+}
+
+test "a stored turned scale has no shear, whichever axes are thin or mirrored" (seed: u64) {
+  var rng = random.new(seed)
+  for storage in Storage.all {
+    var stretch = samples.vector_from<3>(edit rng, [3e-5, -1e-4, 0.01, 0.3, -0.3, 1, 2])
+    stretch[rng.below(3)] = pick(edit rng, [0.3, -1, 3])
+    matrix = storage.matrix(product(samples.rotation<3>(edit rng), diagonal(stretch)))
+    expect Transform(matrix).classify(f32_tolerance) is not :general | :flat
+    expect_agreement(matrix, f32_tolerance)
+  }
+}
+
+test "the class and the factors agree on shapes that are nearly turned scales" (
+  seed: u64,
+  any_tolerance: Tolerance,
+) {
+  var rng = random.new(seed)
+  for tolerance in samples.tolerances[..] + [any_tolerance] {
+    for size in [1.0, 1.0, 1.0, 40.0, 1e290, 1e-315] {
+      expect_agreement(leaning<2>(edit rng, size, tolerance), tolerance)
+      expect_agreement(leaning<3>(edit rng, size, tolerance), tolerance)
+    }
+  }
+}
+
+test "the class and the factors agree on hard matrices" (seed: u64) {
+  for tolerance in [1e-12, f32_tolerance, 0.5] {
+    for matrix in samples.matrices<2>(seed) { expect_agreement(matrix, tolerance) }
+    for matrix in samples.matrices<3>(seed) { expect_agreement(matrix, tolerance) }
+  }
+}
+
+test "the class and the factors agree on any matrix, at any tolerance" (
+  planar: [[Entry; 2]; 2],
+  spatial: [[Entry; 3]; 3],
+  tolerance: Tolerance,
+) {
+  expect_agreement(samples.from_entries(planar), tolerance)
+  expect_agreement(samples.from_entries(spatial), tolerance)
+}
+
+test "in the plane, the rule for right angles alone tells shear-free from general" (seed: u64) {
+  var rng = random.new(seed)
+  for tolerance in samples.tolerances {
+    matrix = leaning<2>(edit rng, 1, tolerance)
+    [x, y] = plain.transpose(matrix)
+    lean = plain.dot(x, y).abs() / max(plain.length(x), plain.length(y))
+    beyond = lean - tolerance * plain.largest_stretch(matrix)
+    class = Transform(matrix).classify(tolerance)
+    if class == :shear_free { expect beyond < 1e-15 }
+    if class == :general { expect beyond > -1e-15 }
+  }
+}
+
+// Draws a turned scale whose axes may be tied or barely solid, and whose columns lean toward each
+// other by about the tolerance.
+fn leaning<n>(edit rng: Rng, size: F64, tolerance: F64) -> Matrix<n> {
+  stretches = [1.0, 1.0, 1.0, -1.0, 0.3, 0.001, 3 * tolerance, 0.6 * tolerance]
+  var shape = diagonal(samples.vector_from<n>(edit rng, stretches))
+  for edit row in shape {
+    for edit x in row {
+      any_amount = 3 * rng.float() - 1.5
+      x += tolerance * pick(edit rng, [0, 0, 0, 0.9, -0.99, 1, any_amount])
+    }
+  }
+
+  product(diagonal([size; n]), product(samples.rotation<n>(edit rng), shape))
+}
+
+fn expect_agreement<n>(matrix: Matrix<n>, tolerance: Tolerance) {
+  transform = Transform(matrix)
+  class = transform.classify(tolerance)
+  if class == :flat { return }
+
+  factors = transform.factors(tolerance)
+  expect factors.shear.any(shear => shear != 0.0) == (class == :general)
+  expect plain.is_restored(factors.compose().linear, matrix, tolerance)
+  expect plain.is_rotation(factors.rotation.matrix) and factors.stretch.all(x => x > 0.0)
 }
