@@ -23,21 +23,31 @@ pub fn Transform.classify(self, tolerance: Tolerance = default_tolerance) -> Cla
 
   analysis = @analyze(tolerance)
   if analysis.is_flat() { return :flat }
+  if analysis.without_shear(tolerance) is none { return :general }
 
-  largest = analysis.kept[0].stretch
-  smallest = analysis.kept[n - 1].stretch
-  if [largest, smallest].all(stretch => stretch.ldexp(analysis.exponent).is_near(1.0, tolerance)) {
+  if analysis.keeps_distances(tolerance) {
     if analysis.handedness() == :mirrored { return :isometry }
     if algebra.largest_entry(@displacement()) > tolerance { return :rigid }
     return if algebra.length(@shift) > tolerance { :translation } else { :identity }
   }
 
-  if largest - smallest <= tolerance * largest { return :similarity }
-  if has_perpendicular_columns(analysis.scaled, tolerance * largest) {
-    :shear_free
-  } else {
-    :general
-  }
+  if analysis.keeps_angles(tolerance) { :similarity } else { :shear_free }
+}
+
+fn Analysis.keeps_distances(self, tolerance: Tolerance) -> Bool {
+  @kept.all(axis => axis.stretch.ldexp(@exponent).is_near(1.0, tolerance))
+}
+
+fn Analysis.keeps_angles(self, tolerance: Tolerance) -> Bool {
+  @largest_stretch() - @smallest_stretch() <= tolerance * @largest_stretch()
+}
+
+// A map that keeps distances counts, though its columns can lean by twice the tolerance.
+fn Analysis.has_right_angles(self, tolerance: Tolerance) -> Bool {
+  if @is_flat() { return false }
+  @keeps_distances(tolerance)
+    or @keeps_angles(tolerance)
+    or has_perpendicular_columns(@scaled, tolerance * @largest_stretch())
 }
 
 // Returns the matrix that says how far the linear map moves each point.

@@ -37,38 +37,67 @@ pub fn Transform.factors(self, tolerance: Tolerance = default_tolerance) -> Fact
   }
 
   analysis = @analyze(tolerance)
-  identity = algebra.identity<n>()
-  var stretch = [0.0; n], shear = [0.0; n * (n - 1) / 2]
-  var axes = List<Vector<n>>(), directions = List<Vector<n>>()
+  unsheared = analysis.without_shear(tolerance)
 
-  // This is Gram-Schmidt. It starts from a flat map's normals, so that noise along them can't
-  // become an axis.
-  var basis = frames.complement(analysis.outputs())
-  columns = algebra.transpose(analysis.scaled)
+  // A faint shear is just left out, so that the other factors don't change with the class.
+  var turned_scale = analysis.gram_schmidt()
+  if unsheared is some(fit) and not analysis.is_restored_by(turned_scale, tolerance / 2.0) {
+    turned_scale = fit
+  }
+
+  // Near underflow, a stretch is rounded coarsely, and mustn't become zero.
+  var stretch = [0.0; n]
+  for i, length in turned_scale.stretch {
+    if length > 0.0 {
+      stretch[i] = max(analysis.unscale(length), smallest_positive)
+    }
+  }
+
+  var shear = [0.0; n * (n - 1) / 2]
+  if unsheared is none { shear = analysis.shear(turned_scale.orientation, stretch) }
+
+  (rotation, reflection) = split_reflection(turned_scale.orientation, analysis.handedness())
+  Factors { shift: @shift, rotation, reflection, stretch, shear, flattening: analysis.flattening() }
+}
+
+// Gives each axis the part of its column that's at right angles to the columns before it.
+fn Analysis.gram_schmidt(self) -> TurnedScale<n> {
+  identity = algebra.identity<n>()
+  var stretch = [0.0; n], axes = List<Vector<n>>(), directions = List<Vector<n>>()
+
+  // This starts from a flat map's normals, so that noise along them can't become an axis.
+  var basis = frames.complement(@outputs())
+  columns = algebra.transpose(@scaled)
   for i in 0..n {
-    rest = steadied_rest(columns[i], columns[i + 1..], basis, analysis.column_noise())
+    rest = steadied_rest(columns[i], columns[i + 1..], basis, @column_noise())
     length = algebra.length(rest)
 
     // Even three rests this short make less than a negligible stretch, so no kept direction is
     // skipped.
-    if length <= analysis.negligible_stretch / 2.0 { continue }
+    if length <= @negligible_stretch / 2.0 { continue }
     direction = algebra.normalize(rest)
     axes.push(identity[i])
     directions.push(direction)
     basis.push(direction)
+    stretch[i] = length
+  }
 
-    // Near underflow, a stretch is rounded coarsely. It mustn't become zero, and its shears have to
-    // be relative to the rounded value.
-    stretch[i] = max(analysis.unscale(length), smallest_positive)
+  TurnedScale { stretch, orientation: frames.orthogonal_map(axes, directions, identity) }
+}
+
+// Returns what Gram-Schmidt left out. `stretch` is at the transform's own scale, since near
+// underflow each shear has to be relative to the rounded value.
+fn Analysis.shear(self, orientation: Matrix<n>, stretch: Vector<n>) -> [F64; n * (n - 1) / 2] {
+  var shear = [0.0; n * (n - 1) / 2]
+  for i in 0..n {
+    if stretch[i] == 0.0 { continue }
     for j in i + 1..n {
-      ratio = algebra.dot(direction, columns[j]) / stretch[i].ldexp(-analysis.exponent)
-      shear[shear_index(i, j)] = without_negative_zero(ratio)
+      along = algebra.dot(algebra.column(orientation, i), algebra.column(@scaled, j))
+      shear[shear_index(i, j)] = without_negative_zero(along / stretch[i].ldexp(-@exponent))
     }
   }
 
-  orientation = frames.orthogonal_map(axes, directions, identity)
-  (rotation, reflection) = split_reflection(orientation, analysis.handedness())
-  Factors { shift: @shift, rotation, reflection, stretch, shear, flattening: analysis.flattening() }
+  shear
 }
 
 // Returns the part of a column that's at right angles to the basis. Noise blurs a short one's
@@ -104,7 +133,7 @@ fn steadied_rest<n>(
 }
 
 // A column that's only this many times longer costs a shear less than one digit, so an ordinary
-// shape isn't squared, and keeps even a faint shear.
+// shape isn't squared. If it's `general`, it keeps even a faint shear.
 const harmless_ratio = 4.0
 
 // How far `factors` may move each column. Even three such moves leave every kept stretch more than

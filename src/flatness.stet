@@ -91,6 +91,11 @@ fn Transform.analyze(self, tolerance: Tolerance) -> Analysis<n> {
 
 fn Analysis.is_flat(self) -> Bool { @kept.size < n }
 
+fn Analysis.largest_stretch(self) -> F64 { @kept.first()?.stretch else 0.0 }
+
+// The smallest of those that are kept.
+fn Analysis.smallest_stretch(self) -> F64 { @kept.last()?.stretch else 0.0 }
+
 fn Analysis.handedness(self) -> Handedness {
   claim if clear_handedness(@scaled) is some(hand) { result == hand or result == :flat }
 

@@ -108,12 +108,12 @@ fn expect_factored<n>(matrix: Matrix<n>, tolerance: Tolerance) {
   expect factors.stretch.count(stretch => stretch == 0.0) == lost_count
   expect factors.stretch.all(stretch => stretch >= 0.0)
 
-  // Unless something was lost, only rounding may move a column that wasn't squared to a longer one.
-  restored = factors.compose()
+  // If the class is general, only rounding may move a column that wasn't squared to a longer one.
+  (restored, class) = (factors.compose(), transform.classify(tolerance))
   (columns, size) = (plain.transpose(matrix), plain.largest_stretch(matrix))
   for i, column in plain.transpose(restored.linear) {
     squaring = if is_square_to_longer(factors, i, size) { tolerance / 2 } else { 0.0 }
-    error = if lost_count == 0 { 1e-14 + squaring } else { tolerance }
+    error = if class == :general { 1e-14 + squaring } else { tolerance }
     expect is_near(column, columns[i], error * size + 1e-322)
   }
 
@@ -151,18 +151,23 @@ fn stretched_shear<n>(factors: Factors<n>) -> Matrix<n> {
   product(diagonal(factors.stretch), shear)
 }
 
-test "a thin axis keeps its shear, unless half the tolerance could hide it" {
+test "a thin axis keeps its shear, unless noise could explain it" {
   tolerance = each(samples.tolerances)
-  amount = each(0.45, 0.55)
+  amount = each(0.45, 0.55, 0.9, 1.1)
 
   // This leaves the x column that many tolerances from being at right angles to the y column.
   shear = amount * tolerance / (0.125 * 0.125)
   found = Transform([[0.125, 0.125 * shear], [0, 1]]).factors(tolerance).shear
-  expect is_near(found, [if amount < 0.5 { 0.0 } else { shear }])
+  expect is_near(found, [if amount < 1.0 { 0.0 } else { shear }])
+
+  // Where another shear makes the class general, only half the tolerance is put down to noise.
+  general = Transform([[0.125, 0.125 * shear, 0.125], [0, 1, 0], [0, 0, 0.125]])
+  expect general.factors(tolerance).shear[0].is_near(if amount < 0.5 { 0.0 } else { shear }, 1e-13)
 }
 
-test "an axis that isn't thin keeps even a faint shear" {
-  expect Transform([[1, 1e-7], [0, 3.5]]).factors(affine.f32_tolerance).shear == [1e-7]
+test "in a general transform, an axis that isn't thin keeps even a faint shear" {
+  general = Transform([[1, 1e-7, 0], [0, 3.5, 3.5], [0, 0, 1]])
+  expect general.factors(affine.f32_tolerance).shear == [1e-7, 0, 1]
 }
 
 test "the factors of a shape that's only just solid aren't flat or inside out" (seed: u64) {

@@ -152,7 +152,13 @@ pub fn largest_stretch<n>(matrix: [[F64; n]; n]) -> F64 {
   if largest_entry(matrix) == 0.0 { return 0.0 }
   unit = rescaled(matrix)
   var power = product(transpose(unit), unit)
-  for _ in 0..12 { power = rescaled(product(power, power)) }
+
+  // It takes this many squarings to part two stretches that nearly tie.
+  for _ in 0..56 {
+    before = replace(edit power, rescaled(product(power, power)))
+    if is_near_matrix(before, power, 5e-16) { break }
+  }
+
   direction = power.max_by(row => dot(row, row)) else panic("a matrix has rows")
   moved = image(unit, direction)
   largest_entry(matrix) * (dot(moved, moved) / dot(direction, direction)).sqrt()

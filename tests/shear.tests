@@ -1,6 +1,7 @@
 // An importer asks for the class, and unless it's `general`, keeps the factors without their shear.
 
-import affine { Matrix, Tolerance, Transform, f32_tolerance }
+import affine { Factors, Matrix, Tolerance, Transform, f32_tolerance }
+import math { pi }
 import random { Rng }
 import ./plain { diagonal, is_near, is_near_matrix, product }
 import ./samples { Entry, Storage, pick }
@@ -61,6 +62,23 @@ test "a faint shear is dropped just where the class ignores it" {
 test "a thin shape keeps a shear that the class can see" {
   node = Transform([[0.01, 0.005], [0, 1]])
   expect node.classify(f32_tolerance) == :general and node.factors(f32_tolerance).shear == [0.5]
+}
+
+test "dropping a faint shear doesn't change the other factors" {
+  node = Transform([[1, 1e-7], [0, 3.5]])
+  expect node.factors(f32_tolerance) == Factors { ..node.factors(), shear: [0] }
+}
+
+test "a column that leans toward two others is general if it can't be squared to both" {
+  // Each pair of columns is at right angles to within 0.9 tolerances. Without a shear, z moves that
+  // far along both of the others, and an eighth of a turn puts all of that in one entry.
+  tolerance = each(1e-12, affine.default_tolerance, f32_tolerance)
+  shape = [[1, 0, 0.9 * tolerance], [0, 1, 0.9 * tolerance], [0, 0, 0.01]]
+  turned = product(plain.turn_about<3>([0, 0, 1], pi / 4), shape)
+  expect Transform(shape).classify(tolerance) == :shear_free
+  expect Transform(turned).classify(tolerance) == :general
+  expect_agreement(shape, tolerance)
+  expect_agreement(turned, tolerance)
 }
 
 test "a stored turned scale has no shear, whichever axes are thin or mirrored" (seed: u64) {
