@@ -125,13 +125,64 @@ test "in the plane, the rule for right angles alone tells shear-free from genera
   var rng = random.new(seed)
   for tolerance in samples.tolerances {
     matrix = leaning<2>(edit rng, 1, tolerance)
-    [x, y] = plain.transpose(matrix)
-    lean = plain.dot(x, y).abs() / max(plain.length(x), plain.length(y))
-    beyond = lean - tolerance * plain.largest_stretch(matrix)
+    beyond = largest_lean(matrix) - tolerance * plain.largest_stretch(matrix)
     class = Transform(matrix).classify(tolerance)
     if class == :shear_free { expect beyond < 1e-15 }
     if class == :general { expect beyond > -1e-15 }
   }
+}
+
+test "in space, right angles aren't general if a turned scale is within the tolerance" (seed: u64) {
+  var rng = random.new(seed)
+  for _ in 0..40 {
+    tolerance = pick(edit rng, samples.tolerances)
+    var stretch = samples.vector_from<3>(edit rng, [1, -1, 0.3, 0.1, 10 * tolerance])
+    stretch[rng.below(3)] = 1
+    var matrix = product(samples.rotation<3>(edit rng), diagonal(stretch))
+    for edit row in matrix {
+      for edit x in row { x += tolerance * pick(edit rng, [0, 0, 0.95, -0.95]) }
+    }
+
+    if largest_lean(matrix) < tolerance * plain.largest_stretch(matrix) - 1e-15 {
+      expect Transform(matrix).classify(tolerance) != :general
+    }
+
+    expect_agreement(matrix, tolerance)
+  }
+}
+
+test "a shear that can only just be left out doesn't make right angles general" {
+  needle = [
+    [-0.9999895495408293, -9.9899997e-6, -9.961210656e-6],
+    [0.0009518084040704168, 9.99e-6, 2.0009986186e-5],
+    [-9.98e-6, 3.999e-5, -9.99e-6],
+  ]
+  expect Transform(needle).classify(f32_tolerance) == :shear_free
+  expect_agreement(needle, f32_tolerance)
+}
+
+test "a barely solid shape isn't flattened to be rid of its shear" {
+  // A turned scale would fit this, but only with a z stretch of under half the tolerance.
+  sheet = Transform([
+    [-0.0053078685, 0.3458167065, 4.3612e-6],
+    [0.0051963071, -0.5886338073, 5.2798e-6],
+    [-0.0066859798, -0.7307038006, 9.8015e-6],
+  ])
+  expect sheet.classify(f32_tolerance) == :general
+  expect sheet.factors(f32_tolerance).compose().flattening(f32_tolerance) is none
+}
+
+// How far the shorter of some two columns is from being at right angles to the longer.
+fn largest_lean<n>(matrix: Matrix<n>) -> F64 {
+  columns = plain.transpose(matrix)
+  var largest = 0.0
+  for i, a in columns {
+    for b in columns[..i] {
+      largest = max(largest, plain.dot(a, b).abs() / max(plain.length(a), plain.length(b)))
+    }
+  }
+
+  largest
 }
 
 // Draws a turned scale whose axes may be tied or barely solid, and whose columns lean toward each
