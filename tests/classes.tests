@@ -67,3 +67,17 @@ test "each class reaches as far as the tolerance, and no further" {
     expect transform.classify(tolerance) == if amount < tolerance { inside } else { outside }
   }
 }
+
+test "a slight turn is rigid once it has an axis, though no entry moves by the tolerance" {
+  turn = plain.turn_about<3>([1, 1, 1], 1.5e-9)
+  (hinge, screw) = (Transform(turn), Transform(turn, [1, 0, 0]))
+  expect hinge.classify() == :rigid and hinge.fixed_set() is :line(_)
+  expect screw.classify() == :rigid and screw.fixed_set() is :sliding_line(_, _)
+}
+
+test "a turn that's within the tolerance counts as none" {
+  turn = plain.turn_about<3>([1, 1, 1], 0.5e-9)
+  (still, shifted) = (Transform(turn), Transform(turn, [1, 0, 0]))
+  expect still.classify() == :identity and still.fixed_set() == :everywhere
+  expect shifted.classify() == :translation and shifted.fixed_set() == :nowhere
+}
