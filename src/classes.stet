@@ -20,6 +20,8 @@ pub fn Transform.classify(self, tolerance: Tolerance = default_tolerance) -> Cla
   claim (result == :flat) == (@handedness(tolerance) == :flat)
   claim if result is :identity | :translation | :rigid { @handedness(tolerance) == :unmirrored }
   claim if result == :isometry { @handedness(tolerance) == :mirrored }
+  claim if result == :identity { (@fixed_set(tolerance) == :everywhere) catch _ { false } }
+  claim if result == :translation { (@fixed_set(tolerance) == :nowhere) catch _ { false } }
 
   analysis = @analyze(tolerance)
   if analysis.is_flat() { return :flat }

@@ -1,4 +1,4 @@
-import affine { Class, Matrix, Transform, Vector }
+import affine { Class, Matrix, Tolerance, Transform, Vector }
 import random { Rng }
 import ./plain { diagonal, product }
 import ./samples { Storage }
@@ -80,4 +80,26 @@ test "a turn that's within the tolerance counts as none" {
   (still, shifted) = (Transform(turn), Transform(turn, [1, 0, 0]))
   expect still.classify() == :identity and still.fixed_set() == :everywhere
   expect shifted.classify() == :translation and shifted.fixed_set() == :nowhere
+}
+
+test "near the identity, the class and the fixed set agree on whether anything moves" (seed: u64) {
+  var rng = random.new(seed)
+  for tolerance in samples.tolerances {
+    expect_agreement_near_identity<2>(edit rng, tolerance)
+    expect_agreement_near_identity<3>(edit rng, tolerance)
+  }
+}
+
+fn expect_agreement_near_identity<n>(edit rng: Rng, tolerance: Tolerance) {
+  var linear = diagonal([1.0; n])
+  amount = tolerance * samples.pick(edit rng, [0.4, 0.7, 1, 1.5])
+  for edit row in linear {
+    for edit x in row { x += amount * (2 * rng.float() - 1) }
+  }
+
+  (still, shifted) = (Transform(linear), Transform(linear, [1.0; n]))
+  is_all_fixed = still.fixed_set(tolerance) == :everywhere
+  expect (still.classify(tolerance) == :identity) == is_all_fixed
+  expect (shifted.classify(tolerance) == :translation) == is_all_fixed
+  if is_all_fixed { expect shifted.fixed_set(tolerance) == :nowhere }
 }
