@@ -20,8 +20,13 @@ pub fn Transform.classify(self, tolerance: Tolerance = default_tolerance) -> Cla
   claim (result == :flat) == (@handedness(tolerance) == :flat)
   claim if result is :identity | :translation | :rigid { @handedness(tolerance) == :unmirrored }
   claim if result == :isometry { @handedness(tolerance) == :mirrored }
-  claim if result == :identity { (@fixed_set(tolerance) == :everywhere) catch _ { false } }
-  claim if result == :translation { (@fixed_set(tolerance) == :nowhere) catch _ { false } }
+  claim if result == :identity {
+    (@fixed_set(tolerance) == :everywhere) catch _ { false }
+  }
+
+  claim if result == :translation {
+    (@fixed_set(tolerance) == :nowhere) catch _ { false }
+  }
 
   analysis = @analyze(tolerance)
   if analysis.is_flat() { return :flat }
@@ -29,7 +34,7 @@ pub fn Transform.classify(self, tolerance: Tolerance = default_tolerance) -> Cla
 
   if analysis.keeps_distances(tolerance) {
     if analysis.handedness() == :mirrored { return :isometry }
-    if algebra.largest_entry(@displacement()) > tolerance { return :rigid }
+    if @moves_a_direction(tolerance) { return :rigid }
     return if algebra.length(@shift) > tolerance { :translation } else { :identity }
   }
 
@@ -50,6 +55,11 @@ fn Analysis.has_right_angles(self, tolerance: Tolerance) -> Bool {
   @keeps_distances(tolerance)
     or @keeps_angles(tolerance)
     or has_perpendicular_columns(@scaled, tolerance * @largest_stretch())
+}
+
+// One large entry is enough to tell, and is much faster to find than the axes.
+fn Transform.moves_a_direction(self, tolerance: Tolerance) -> Bool {
+  algebra.largest_entry(@displacement()) > tolerance or not @moving_axes(tolerance).is_empty()
 }
 
 // Returns the matrix that says how far the linear map moves each point.

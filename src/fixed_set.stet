@@ -22,9 +22,7 @@ pub type FixedSet<n> =
 // the answer is too large for an F64.
 pub fn Transform.fixed_set(self, tolerance: Tolerance = default_tolerance) -> FixedSet<n>
     fails NotFinite {
-  displacement = @displacement()
-  axes = principal_axes(matrix_by<n>((i, j) => displacement[i][j] / headroom))
-  moving = axes.filter(axis => axis.stretch > tolerance / headroom)
+  moving = @moving_axes(tolerance)
   shift = algebra.scale(@shift, 1.0 / headroom)
   if moving.is_empty() {
     return if algebra.length(@shift) > tolerance { :nowhere } else { :everywhere }
@@ -46,6 +44,14 @@ pub fn Transform.fixed_set(self, tolerance: Tolerance = default_tolerance) -> Fi
 
 // Both sides of the equation are divided by this, so that no length overflows.
 const headroom = 4.0
+
+// Returns the axes along which a unit step moves by more than the tolerance. `classify` asks here
+// too, so that it agrees about what stays still.
+fn Transform.moving_axes(self, tolerance: Tolerance) -> List<PrincipalAxis<n>> {
+  displacement = @displacement()
+  axes = principal_axes(matrix_by<n>((i, j) => displacement[i][j] / headroom))
+  axes.filter(axis => axis.stretch > tolerance / headroom)
+}
 
 // Splits the shift into a part that some point cancels, and a slide in the directions that don't
 // move.
