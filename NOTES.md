@@ -14,6 +14,9 @@ None.
 8. Shapes that make the same half turn all go the same way round. README.md says which way, and how thin an end can be before its turn is hidden.
 9. A transform that isn't flat has a shear in its factors exactly when its class is `general`.
 10. What I'm told is an identity is fixed everywhere, and a translation nowhere.
+11. A track passes exactly through every key without a jump, whatever its pivot, and never collapses between keys that aren't flat.
+12. A pivot that two neighboring keys put in the same place stays there between them, to within rounding.
+13. Each key's curve values multiply back to that key: its linear part within the tolerance, and its pivot's image to within rounding.
 
 ## Other rules that a user would notice
 - A mirrored transform reflects the axis that leaves the smallest rotation. In a tie, x comes before y and y before z.
@@ -24,7 +27,7 @@ None.
 - In any other class, `factors` just leaves the shear out, if that restores the matrix to half the tolerance. Otherwise the rotation and the stretches are adjusted too.
 - A shear isn't dropped if that would take a stretch so small that the factors were flat. Such a transform is `general`, and so is one of any class whose factors would miss the tolerance by only a rounding.
 - A lost direction, a normal or a fixed line's direction is the one nearest to a positive coordinate axis.
-- A blend moves the image of the origin in a straight line, so it doesn't swing about any other pivot.
+- A blend moves the image of its pivot steadily in a straight line. The pivot is the origin unless one is given, and affects only the shift. Between equal ends, nothing moves.
 - In a half turn's axis, a component under 1e-9 never wins a tie, since its sign is noise. It could only tie at a tolerance over 0.7.
 - An end that's only flat within the tolerance, such as a scale by (1, -1e-12), blends with either handedness.
 - A blend between a flat end and one that isn't flat turns as little as it can. If both ends are flat, neither is taken as mirrored, so a scale by (1, 0) makes a half turn to reach one by (0, -1). That includes ends that are only flat within the tolerance.
@@ -35,3 +38,10 @@ None.
 - A line or a plane counts as fixed if it drifts by no more than the tolerance times the shift's length, or times 1 if that's more. A distant hinge is forgiven no more, and README.md gives the tolerance that it needs.
 - Entries under about 1e-308 have fewer digits, and are restored to within 1e-322 where the tolerance asks for less. Up to 5e-323 is added to such a stretch in `polar` or a blend, so that rounding can't reverse it.
 - If the largest stretch is beyond an F64 (about 1.8e308), then factoring, composing or a blend's inner frames can fail with `NotFinite`.
+- A track needs one or more keys, finite times that strictly increase, neighbors that can be blended, and a finite pivot. A refusal names the first key at fault, which for a pair is the later one.
+- Of a track's faults, having no keys is reported first, and then the pivot. At one key, a time that isn't finite comes before its order, and that before handedness.
+- Between two keys a track gives their blend, at the fraction of the time that has passed. It holds its first and last keys beyond them, and refuses a time that isn't finite.
+- In a track's curves, a key has its own factors' stretch and shear. The rest follows its neighbor on the side toward the first key that isn't flat, or key 0 if all are. That key follows the identity, as if the identity came before it.
+- A mirrored key reflects its neighbor's axis, or else the one that leaves its rotation nearest to the neighbor's. A flat key takes its neighbor's reflection, or lack of one, and the nearest rotation that then fits.
+- A key's angles are those with the least sum of squared differences from its neighbor's. A difference within the tolerance of a half turn is an increase with time. At gimbal lock, the z angle keeps its neighbor's value.
+- A key's quaternion has the sign that's nearer to its neighbor's. Within the tolerance of a half turn, it goes the way that a blend's half turns go.
