@@ -46,7 +46,7 @@ fn use_everything<n>(transform: Transform<n>, tolerance: Tolerance, number: F64)
   _ = (transform.classify(tolerance), transform.handedness(tolerance))
   _ = (transform.flattening(tolerance), transform.fixed_set(tolerance))
   _ = (transform.factors(tolerance).compose(), transform.polar(tolerance).compose())
-  _ = Blend(transform, transform, tolerance).at(number)
+  _ = Blend(transform, transform, tolerance).with_pivot(transform.shift).at(number)
 
   rotation = Rotation<n>.from_angle(number)
   _ = (rotation.angle(), rotation.axis(), rotation.euler_angles(), rotation.quaternion())

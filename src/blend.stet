@@ -1,6 +1,6 @@
 // Blends two transforms by their polar factors. The rotation turns at a steady rate, and the
-// stretch and the shift change linearly. An average of two stretches is never thinner than the
-// thinner of them, which is why nothing collapses.
+// stretch and the pivot's image change linearly. An average of two stretches is never thinner than
+// the thinner of them, which is why nothing collapses.
 
 part of affine
 
@@ -26,6 +26,7 @@ FractionOutOfRange is Shown {
 pub type Blend<n> {
   pub readonly start: Transform<n>,
   pub readonly end: Transform<n>,
+  pub readonly pivot: Vector<n>,
   motion: Motion<n>,
 } where 2 <= n <= 3
 
@@ -49,7 +50,7 @@ pub fn Blend.new(
 
   claim fails == (hands is (:mirrored, :unmirrored) | (:unmirrored, :mirrored))
   claim if succeeds {
-    identical(result.start, start) and identical(result.end, end)
+    identical(result.start, start) and identical(result.end, end) and result.pivot == [0.0; n]
   }
 
   (from, to) = (start.analyze(tolerance), end.analyze(tolerance))
@@ -57,19 +58,29 @@ pub fn Blend.new(
     fail OppositeHandedness {}
   }
 
-  Blend { start, end, motion: motion_between(from, to, tolerance) }
+  Blend { start, end, pivot: [0.0; n], motion: motion_between(from, to, tolerance) }
+}
+
+// Returns the blend in which this point of the shape, and not its origin, travels in a straight
+// line.
+pub fn Blend.with_pivot(self, pivot: Vector<n>) -> Blend<n> fails NotFinite {
+  claim succeeds == pivot.all(x => x.is_finite())
+  claim if succeeds { identical(result, Blend { ..self, pivot }) }
+
+  if not algebra.is_finite(pivot) { fail NotFinite {} }
+  Blend { ..self, pivot }
 }
 
 // Returns the transform that's `fraction` of the way along. It fails with NotFinite only if a
-// stretch is too large for an F64.
+// stretch, or the swing about a pivot, is too large for an F64.
 pub fn Blend.at(self, fraction: F64) -> Transform<n> fails FractionOutOfRange | NotFinite {
   claim if fraction == 0.0 { succeeds and identical(result, @start) }
   claim if fraction == 1.0 { succeeds and identical(result, @end) }
   claim (fails FractionOutOfRange) == not (0.0 <= fraction <= 1.0)
 
-  // What the ends share doesn't jitter.
+  // What the ends share doesn't jitter. Only a swing about a pivot moves a shift that they share.
   claim if succeeds and @start.linear == @end.linear { result.linear == @start.linear }
-  claim if succeeds {
+  claim if succeeds and (@pivot == [0.0; n] or @start.linear == @end.linear) {
     every i in 0..n {
       @start.shift[i] != @end.shift[i] or result.shift[i] == @start.shift[i]
     }
@@ -79,9 +90,28 @@ pub fn Blend.at(self, fraction: F64) -> Transform<n> fails FractionOutOfRange | 
   if fraction == 0.0 { return @start }
   if fraction == 1.0 { return @end }
 
+  var shift = algebra.mix(@start.shift, @end.shift, fraction)
+
   // Rounding would make a pose that's held jitter.
-  linear = if @start.linear == @end.linear { @start.linear } else { @motion.at(fraction) }
-  Transform.new(linear, algebra.mix(@start.shift, @end.shift, fraction))
+  if @start.linear == @end.linear { return Transform.new(@start.linear, shift) }
+  if @pivot != [0.0; n] { shift = algebra.add(shift, @swing(fraction)) }
+  Transform.new(@motion.at(fraction), shift)
+}
+
+// Returns the shift that puts the pivot back on its straight line. A frame's linear map is a mix of
+// the two ends, each turned to where the frame faces, so this undoes those two turns. Working from
+// the frame itself would multiply its rounding by a distant pivot, and make a jump at each end.
+fn Blend.swing(self, fraction: F64) -> Vector<n> {
+  start = @motion.undoing_turn(@start.linear, fraction)
+  end = @motion.undoing_turn(@end.linear, fraction - 1.0)
+  vector_by<n>(i => algebra.dot(algebra.mix(start[i], end[i], fraction), @pivot))
+}
+
+// Returns what has to be added to a linear map to bring it back, after this much of the turn.
+fn Motion.undoing_turn(self, linear: Matrix<n>, fraction: F64) -> Matrix<n> {
+  turn = rotations.matrix_about<n>(@turn_axis, @turn_angle * fraction)
+  identity = algebra.identity<n>()
+  algebra.multiply(matrix_by<n>((i, j) => identity[i][j] - turn[i][j]), linear)
 }
 
 // Near underflow, rounding can take up to nine times `smallest_positive` off a frame's thinnest

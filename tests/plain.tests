@@ -14,6 +14,12 @@ pub fn image<n>(matrix: [[F64; n]; n], vector: [F64; n]) -> [F64; n] {
   moved
 }
 
+pub fn shifted_image<n>(matrix: [[F64; n]; n], shift: [F64; n], point: [F64; n]) -> [F64; n] {
+  var moved = image(matrix, point)
+  for i in 0..n { moved[i] += shift[i] }
+  moved
+}
+
 pub fn is_near<n>(a: [F64; n], b: [F64; n], error: F64 = 1e-13) -> Bool {
   for i in 0..n {
     if not a[i].is_near(b[i], error) { return false }
