@@ -53,6 +53,10 @@ pub fn turn(angle: F64) -> [[F64; 2]; 2] {
   [[angle.cos(), -angle.sin()], [angle.sin(), angle.cos()]]
 }
 
+pub fn turned_scale(scale: [F64; 2], degrees: F64) -> [[F64; 2]; 2] {
+  product(turn(degrees.to_radians()), diagonal(scale))
+}
+
 // Turns by the right-hand rule about an axis of any length. In the plane, the axis must be z.
 pub fn turn_about<n>(axis: [F64; 3], angle: F64) -> [[F64; n]; n] {
   length = dot(axis, axis).sqrt()

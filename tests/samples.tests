@@ -1,6 +1,6 @@
 // Matrices that lean toward the hard cases: ties, exact and near flatness, and extreme sizes.
 
-import affine { default_tolerance, f32_tolerance }
+import affine { Keyframe, Transform, default_tolerance, f32_tolerance }
 import math { pi }
 import random { Rng }
 import ./plain { diagonal, product }
@@ -142,4 +142,31 @@ pub fn every_sign_matrix<n>() -> List<[[F64; n]; n]> {
     for at in 0..n * n { rows[at / n][at % n] = F64(code / (3).pow(at) % 3 - 1) }
     rows
   })
+}
+
+// Gives the matrices the times 0, 1, 2 and so on, and no shifts.
+pub fn keyframes<n>(linear_maps: List<[[F64; n]; n]>) -> List<Keyframe<n>> {
+  List.filled_by(linear_maps.size, i => Keyframe {
+    time: F64(i),
+    transform: Transform(linear_maps[i]),
+  })
+}
+
+// Gives the matrices uneven times and shifts, and leaves out any that can't follow the one before.
+pub fn blendable_keyframes<n>(
+  edit rng: Rng,
+  linear_maps: [[[F64; n]; n]],
+  tolerance: F64,
+) -> List<Keyframe<n>> {
+  var keys = List<Keyframe<n>>(), time = -20.0
+  for linear in linear_maps {
+    transform = Transform(linear, vector<n>(edit rng))
+    hands =
+      (keys.last()?.transform.handedness(tolerance) else :flat, transform.handedness(tolerance))
+    if hands is (:mirrored, :unmirrored) | (:unmirrored, :mirrored) { continue }
+    time += pick(edit rng, [0.5, 1, 3])
+    keys.push(Keyframe { time, transform })
+  }
+
+  keys
 }
