@@ -7,7 +7,7 @@ pub module
 
 must only panic explicitly
 
-part src/blend, src/classes, src/factors, src/fixed_set, src/flatness, src/polar
+part src/blend, src/classes, src/curves, src/factors, src/fixed_set, src/flatness, src/polar
 part src/track, src/turned_scale
 
 import math { pi, tau }

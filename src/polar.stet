@@ -84,14 +84,20 @@ fn Analysis.symmetric_stretch(self) -> Matrix<n> {
   matrix_by<n>((i, j) => sum[min(i, j)][max(i, j)])
 }
 
-// Any axis can carry an orthogonal matrix's reflection. The one that it reverses most leaves the
-// smallest rotation, so that a plain flip of y comes back as just that.
 fn split_reflection<n>(orientation: Matrix<n>, handedness: Handedness) -> (Rotation<n>, Axis?) {
   require 2 <= n <= 3
 
   if handedness != :mirrored { return (rotations.from_matrix(orientation), none) }
-  axis = Axis.all[algebra.best_axis(vector_by<n>(i => -orientation[i][i]))]
+  axis = most_reversed_axis(orientation)
   (rotations.from_matrix(reflect(orientation, axis)), axis)
+}
+
+// Any axis can carry an orthogonal matrix's reflection. The one that it reverses most leaves the
+// smallest rotation, so that a plain flip of y comes back as just that.
+fn most_reversed_axis<n>(orientation: Matrix<n>) -> Axis {
+  require 2 <= n <= 3
+
+  Axis.all[algebra.best_axis(vector_by<n>(i => -orientation[i][i]))]
 }
 
 // Returns the map that reflects first, and then applies the matrix. The plane lies at z = 0, so

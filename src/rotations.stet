@@ -118,6 +118,13 @@ pub fn Rotation.quaternion(self) -> Vector<4> {
   algebra.normalize(if longest[3] < 0.0 { algebra.scale(longest, -1.0) } else { longest })
 }
 
+// Returns where a quaternion ends up, if its rotation goes on to turn about a unit axis.
+pub fn turn_quaternion(quaternion: Vector<4>, axis: Vector<3>, angle: F64) -> Vector<4> {
+  [x, y, z] = algebra.scale(axis, (angle / 2.0).sin())
+  w = (angle / 2.0).cos()
+  algebra.apply([[w, -z, y, x], [z, w, -x, y], [-y, x, w, z], [-x, -y, -z, w]], quaternion)
+}
+
 fn Rotation.matrix_in_space(self) -> Matrix<3> {
   identity = algebra.identity<3>()
   matrix_by<3>((i, j) => if i < n and j < n { @matrix[i][j] } else { identity[i][j] })

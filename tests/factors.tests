@@ -142,13 +142,7 @@ fn multiplied<n>(factors: Factors<n>) -> Matrix<n> {
 }
 
 fn stretched_shear<n>(factors: Factors<n>) -> Matrix<n> {
-  var shear = diagonal([1.0; n])
-  for at, amount in factors.shear {
-    (row, column) = [(0, 1), (0, 2), (1, 2)][at]
-    shear[row][column] = amount
-  }
-
-  product(diagonal(factors.stretch), shear)
+  plain.stretched_shear(factors.stretch, factors.shear)
 }
 
 test "a thin axis keeps its shear, unless noise could explain it" {

@@ -73,6 +73,34 @@ pub fn turn_about<n>(axis: [F64; 3], angle: F64) -> [[F64; n]; n] {
   matrix
 }
 
+// One angle turns about z. Three turn about x, then y, and then z.
+pub fn turn_by_angles<n>(angles: [F64]) -> [[F64; n]; n] {
+  axes = diagonal([1.0; 3])
+  var total = diagonal([1.0; n])
+  for i, axis in axes.last_items(angles.size) {
+    total = product(turn_about<n>(axis, angles[i]), total)
+  }
+
+  total
+}
+
+// The order is x, y, z, w.
+pub fn turn_by_quaternion<n>(quaternion: [F64; 4]) -> [[F64; n]; n] {
+  [x, y, z, w] = quaternion
+  sine = length([x, y, z])
+  if sine < 1e-100 { diagonal([1.0; n]) } else { turn_about<n>([x, y, z], 2 * sine.atan2(w)) }
+}
+
+pub fn stretched_shear<n>(stretch: [F64; n], amounts: [F64]) -> [[F64; n]; n] {
+  var shear = diagonal([1.0; n])
+  for at, amount in amounts {
+    (row, column) = [(0, 1), (0, 2), (1, 2)][at]
+    shear[row][column] = amount
+  }
+
+  product(diagonal(stretch), shear)
+}
+
 pub fn transpose<n>(matrix: [[F64; n]; n]) -> [[F64; n]; n] {
   var flipped = matrix
   for i in 0..n {

@@ -1,6 +1,6 @@
 // Matrices that lean toward the hard cases: ties, exact and near flatness, and extreme sizes.
 
-import affine { Keyframe, Transform, default_tolerance, f32_tolerance }
+import affine { Keyframe, Track, Transform, default_tolerance, f32_tolerance }
 import math { pi }
 import random { Rng }
 import ./plain { diagonal, product }
@@ -169,4 +169,26 @@ pub fn blendable_keyframes<n>(
   }
 
   keys
+}
+
+// Poses whose Euler angles are often at gimbal lock, or a quarter or a half turn from the last
+// one's. Many are mirrored or flat.
+pub fn poses<n>(edit rng: Rng) -> List<[[F64; n]; n]> {
+  List.filled_by(30, _ => {
+    choices = [0, pi / 2, -pi / 2, pi, 7 * rng.float(), 7 * rng.float()]
+    turn = plain.turn_by_angles<n>(vector_from<n * (n - 1) / 2>(edit rng, choices))
+    stretch = vector_from<n>(edit rng, [0, -1, 1, 2])
+    shear = vector_from<n * (n - 1) / 2>(edit rng, [0, 0, 0.5])
+    product(turn, plain.stretched_shear(stretch, shear))
+  })
+}
+
+// Tracks of such poses, as they are and as they'd be stored, and of the hard matrices.
+pub fn tracks<n>(seed: u64) -> List<Track<n>> {
+  var rng = random.new(seed)
+  stored = poses<n>(edit rng).map(pose => Storage.to_six_places.matrix(pose))
+  [poses<n>(edit rng), stored, matrices<n>(seed), underflowing<n>(seed)].map(linear_maps => {
+    (tolerance, pivot) = (pick(edit rng, tolerances), vector_from<n>(edit rng, [0, 0.3, -2]))
+    Track(blendable_keyframes(edit rng, linear_maps, tolerance), tolerance, pivot)
+  })
 }

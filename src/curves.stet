@@ -1,0 +1,122 @@
+// Takes a track's keys apart into values that a person can edit. Where a key has several answers,
+// it takes the nearest to its neighbor's, so that the curves through those values don't tear.
+
+part of affine
+
+// One key's value on each curve. All but the position mean what they do in `Factors`.
+pub type CurveKey<n> {
+  pub readonly time: F64,
+  // Where the key puts the track's pivot.
+  pub position: Vector<n>,
+  pub reflection: Axis?,
+  pub stretch: Vector<n>,
+  pub shear: [F64; n * (n - 1) / 2],
+  // The order is x, y, z, w.
+  pub readonly quaternion: Vector<4>,
+  rotation: Rotation<n>,
+} where 2 <= n <= 3
+
+pub CurveKey is Equal
+
+// Whether a key comes after the neighbor that it follows, or before it.
+table Order | sign: F64 {
+  later     | 1.0
+  earlier   | -1.0
+}
+
+// Returns the values of each key, in order. Fails only if a stretch or a position is too large for
+// an F64.
+pub fn Track.curves(self) -> List<CurveKey<n>> fails NotFinite {
+  // A flat key fits too many answers to lead the others.
+  leader = @keys.find_where(key => key.transform.handedness(@tolerance) != :flat) else 0
+  var curves = List.filled(@keys.size, @follow(@keys[leader], CurveKey<n>.identity(), :later))
+  for i in leader + 1..@keys.size { curves[i] = @follow(@keys[i], curves[i - 1], :later) }
+  for i in reverse 0..leader { curves[i] = @follow(@keys[i], curves[i + 1], :earlier) }
+  curves
+}
+
+fn CurveKey.identity() -> CurveKey<n> {
+  require 2 <= n <= 3
+
+  CurveKey {
+    time: 0,
+    position: [0.0; n],
+    reflection: none,
+    stretch: [1.0; n],
+    shear: [0.0; n * (n - 1) / 2],
+    quaternion: [0, 0, 0, 1],
+    rotation: rotations.from_matrix(algebra.identity<n>()),
+  }
+}
+
+fn Track.follow(self, key: Keyframe<n>, neighbor: CurveKey<n>, order: Order) -> CurveKey<n> {
+  position = key.transform.apply(@pivot)
+  if not algebra.is_finite(position) { fail NotFinite {} }
+
+  factors = key.transform.factors(@tolerance).oriented_like(neighbor)
+  CurveKey {
+    time: key.time,
+    position,
+    reflection: factors.reflection,
+    stretch: factors.stretch,
+    shear: factors.shear,
+    quaternion: neighbor.continue_quaternion(factors.rotation, order, @tolerance),
+    rotation: factors.rotation,
+  }
+}
+
+// Returns factors with the same product, whose reflection and rotation follow the neighbor's.
+fn Factors.oriented_like(take self, neighbor: CurveKey<n>) -> Factors<n> {
+  var orientation = reflect(@rotation.matrix, @reflection)
+  if @flattening is not none {
+    @reflection = neighbor.reflection
+    orientation =
+      turn_lost_axes(orientation, @stretch, reflect(neighbor.rotation.matrix, @reflection))
+  } else if @reflection is not none {
+    relative = algebra.multiply(algebra.transpose(neighbor.rotation.matrix), orientation)
+    @reflection = neighbor.reflection else most_reversed_axis(relative)
+  }
+
+  @rotation = rotations.from_matrix(reflect(orientation, @reflection))
+  self
+}
+
+// An axis with no stretch may point anywhere, so this brings those nearest to the reference's.
+fn turn_lost_axes<n>(
+  orientation: Matrix<n>,
+  stretch: Vector<n>,
+  reference: Matrix<n>,
+) -> Matrix<n> {
+  require 2 <= n <= 3
+
+  var axes = List<Vector<n>>(), directions = List<Vector<n>>()
+  for i, axis in algebra.identity<n>() {
+    if stretch[i] == 0.0 { continue }
+    axes.push(axis)
+    directions.push(algebra.column(orientation, i))
+  }
+
+  frames.orthogonal_map(axes, directions, reference)
+}
+
+// Returns the rotation's quaternion, with the sign that this key's reaches by turning the way that
+// a blend would. Except at a half turn, that's the nearer sign.
+fn CurveKey.continue_quaternion(
+  self,
+  rotation: Rotation<n>,
+  order: Order,
+  tolerance: Tolerance,
+) -> Vector<4> {
+  (from, to) = if order == :later { (@rotation, rotation) } else { (rotation, @rotation) }
+  turn = rotations.from_matrix(algebra.multiply(to.matrix, algebra.transpose(from.matrix)))
+  reached = rotations.turn_quaternion(
+    @quaternion,
+    turn.axis(),
+    order.sign * angle_to_sweep(turn, tolerance),
+  )
+
+  // Only the sign is taken from there, so that rounding doesn't add up from key to key.
+  quaternion = rotation.quaternion()
+  sign = algebra.dot(quaternion, reached).sign()
+  vector_by<4>(i => without_negative_zero(sign * quaternion[i]))
+}
