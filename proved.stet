@@ -49,7 +49,7 @@ fn use_everything<n>(transform: Transform<n>, tolerance: Tolerance, number: F64)
   _ = Blend(transform, transform, tolerance).with_pivot(transform.shift).at(number)
 
   track = Track([Keyframe { time: number, transform }], tolerance, transform.shift)
-  _ = (track.at(number), track.curves())
+  _ = (track.at(number), track.curves().map(key => key.compose()))
 
   rotation = Rotation<n>.from_angle(number)
   _ = (rotation.angle(), rotation.axis(), rotation.euler_angles(), rotation.quaternion())

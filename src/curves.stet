@@ -3,7 +3,7 @@
 
 part of affine
 
-// One key's value on each curve. All but the position mean what they do in `Factors`.
+// One key's value on each curve. The reflection, stretch and shear mean what they do in `Factors`.
 pub type CurveKey<n> {
   pub readonly time: F64,
   // Where the key puts the track's pivot.
@@ -11,9 +11,12 @@ pub type CurveKey<n> {
   pub reflection: Axis?,
   pub stretch: Vector<n>,
   pub shear: [F64; n * (n - 1) / 2],
-  // The order is x, y, z, w.
+  pub angles: Angles<n>,
+  // The order is x, y, z, w. Editing the angles doesn't change it.
   pub readonly quaternion: Vector<4>,
+  pivot: Vector<n>,
   rotation: Rotation<n>,
+  unedited: EulerForm<n>,
 } where 2 <= n <= 3
 
 pub CurveKey is Equal
@@ -35,17 +38,38 @@ pub fn Track.curves(self) -> List<CurveKey<n>> fails NotFinite {
   curves
 }
 
+// Multiplies the values together, about the track's pivot. They may have been edited to any finite
+// values.
+pub fn CurveKey.compose(self) -> Transform<n> fails NotFinite {
+  rotation = if @angles == @unedited.angles { @unedited.rotation } else { rotation_by<n>(@angles) }
+  factors = Factors {
+    shift: [0.0; n],
+    rotation,
+    reflection: @reflection,
+    stretch: @stretch,
+    shear: @shear,
+  }
+
+  linear = factors.compose().linear
+  Transform.new(linear, algebra.subtract(@position, algebra.apply(linear, @pivot)))
+}
+
 fn CurveKey.identity() -> CurveKey<n> {
   require 2 <= n <= 3
 
+  rotation = rotations.from_matrix(algebra.identity<n>())
+  angles = [0.0; n * (n - 1) / 2]
   CurveKey {
     time: 0,
     position: [0.0; n],
     reflection: none,
     stretch: [1.0; n],
     shear: [0.0; n * (n - 1) / 2],
+    angles,
     quaternion: [0, 0, 0, 1],
-    rotation: rotations.from_matrix(algebra.identity<n>()),
+    pivot: [0.0; n],
+    rotation,
+    unedited: EulerForm { angles, rotation },
   }
 }
 
@@ -54,14 +78,18 @@ fn Track.follow(self, key: Keyframe<n>, neighbor: CurveKey<n>, order: Order) -> 
   if not algebra.is_finite(position) { fail NotFinite {} }
 
   factors = key.transform.factors(@tolerance).oriented_like(neighbor)
+  angles = nearest_angles(factors.rotation, neighbor.angles, order, @tolerance)
   CurveKey {
     time: key.time,
     position,
     reflection: factors.reflection,
     stretch: factors.stretch,
     shear: factors.shear,
+    angles,
     quaternion: neighbor.continue_quaternion(factors.rotation, order, @tolerance),
+    pivot: @pivot,
     rotation: factors.rotation,
+    unedited: EulerForm { angles, rotation: factors.rotation },
   }
 }
 

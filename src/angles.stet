@@ -1,0 +1,59 @@
+// Chooses a key's angles, among the many that give its rotation.
+
+part of affine
+
+// This is [angle] in the plane. In space it's [x, y, z], as `Rotation.from_euler_angles` takes
+// them.
+pub type Angles<n> = [F64; n * (n - 1) / 2]
+
+// Angles, and the rotation that they stand for. After many turns an angle has too few digits left
+// to restore a key within a fine tolerance, so the rotation is kept too.
+data EulerForm<n> { angles: Angles<n>, rotation: Rotation<n> }
+
+fn rotation_by<n>(angles: Angles<n>) -> Rotation<n> fails NotFinite {
+  require 2 <= n <= 3
+
+  in_space = if n == 2 { [0.0, 0.0, angles[0]] } else { vector_by<3>(i => angles[i]) }
+  rotation = Rotation<3>.from_euler_angles(in_space) catch _ { fail NotFinite {} }
+  rotations.from_matrix(matrix_by<n>((i, j) => rotation.matrix[i][j]))
+}
+
+// Returns the rotation's angles that have the least sum of squared differences from the neighbor's.
+fn nearest_angles<n>(
+  rotation: Rotation<n>,
+  neighbor: Angles<n>,
+  order: Order,
+  tolerance: Tolerance,
+) -> Angles<n> {
+  if n == 2 {
+    return wind_toward<n>([rotation.angle()], neighbor, order, tolerance)
+  }
+
+  // Apart from whole turns and gimbal lock, a rotation has just these two sets of Euler angles.
+  [x, y, z] = rotation.euler_angles()
+  upright = wind_toward<n>([x, y, z], neighbor, order, tolerance)
+  flipped = wind_toward<n>([x + pi, pi - y, z + pi], neighbor, order, tolerance)
+  gain = algebra.distance(upright, neighbor) - algebra.distance(flipped, neighbor)
+  if gain > rounding_tie { flipped } else { upright }
+}
+
+// Two sets of angles are equally near if their distances differ by no more than this.
+const rounding_tie = 1e-9
+
+// Adds whole turns to each angle, to bring it within a half turn of the neighbor's.
+fn wind_toward<n>(
+  angles: [F64],
+  neighbor: Angles<n>,
+  order: Order,
+  tolerance: Tolerance,
+) -> Angles<n> {
+  require angles.size == neighbor.size
+
+  vector_by<n * (n - 1) / 2>(i => {
+    // A half turn is an increase, even from an angle whose rounding is more than the tolerance.
+    largest_increase = pi + tolerance + 4.0 * F64.epsilon() * neighbor[i].abs()
+    increase = order.sign * (angles[i] - neighbor[i])
+    turns = ((largest_increase - increase) / tau).floor()
+    angles[i] + order.sign * turns * tau
+  })
+}

@@ -1,0 +1,142 @@
+import affine { CurveKey, Matrix, NotFinite, Track, Transform, Vector }
+import math { pi, tau }
+import random { Rng }
+import ./plain { diagonal, is_near, is_near_matrix, product, turn_by_angles, turned_scale }
+import ./samples { keyframes }
+
+fn turned(degrees: Vector<3>) -> Matrix<3> { turn_by_angles<3>(degrees.map(x => x.to_radians())) }
+
+// The expected angles are in degrees, and those of all the keys are in one list.
+fn expect_angles<n>(track: Track<n>, expected: [F64], error: F64 = 1e-11) {
+  found = track.curves().flat_map(key => key.angles.map(angle => angle.to_degrees()))
+  expect found.size == expected.size
+  for i, angle in found { expect angle.is_near(expected[i], error) }
+}
+
+test "a flipped sprite's angle keeps going round" {
+  poses = [0.0, 100, 200, 300, 40, 220].map(degrees => turned_scale([-1, 1], degrees))
+  for (storage, tolerance) in samples.precisions {
+    track = Track(keyframes(poses.map(pose => storage.matrix(pose))), tolerance)
+    expect_angles(track, [0, 100, 200, 300, 400, 580], 1000 * storage.noise)
+  }
+}
+
+test "flat keys have their neighbors' angle" {
+  scales: List<Vector<2>> = [[0, 0], [1, 1], [0, 1], [-1, 1], [-1, 0], [0, 0]]
+  expect_angles(Track(keyframes(scales.map(scale => turned_scale(scale, 130)))), [130.0; 6])
+}
+
+test "a turn about z in space keeps going round" {
+  track = Track(keyframes([0.0, 120, 240, 0, 180].map(z => turned([0, 0, z]))))
+  expect_angles(track, [0, 0, 0, 0, 0, 120, 0, 0, 240, 0, 0, 360, 0, 0, 540])
+}
+
+test "a yaw past a quarter turn is still only a yaw" {
+  expect_angles(Track(keyframes([turned([0, 100, 0])])), [0, 100, 0])
+  expect_angles(Track(keyframes([turned([0, 80, 0]), turned([0, 100, 0])])), [0, 80, 0, 0, 100, 0])
+}
+
+test "a difference within the tolerance of a half turn is an increase with time" {
+  keys = keyframes([turned_scale([1, 0], 179.9), diagonal([1.0; 2]), turned_scale([1, 1], -179.9)])
+  expect_angles(Track(keys, 0.002), [-180.1, 0, 180.1])
+  expect_angles(Track(keys, 0.0015), [179.9, 0, -179.9])
+  expect_angles(Track(keyframes([turned_scale([1, 1], -180)])), [180])
+}
+
+test "of two sets of angles that are as near, the one with the upright y wins" {
+  (x, y) = (each(10.0, 35.0, 90.0, 150.0), each(85.0, 89.0))
+
+  // The distances of (x, y, z) and (x - 180, 180 - y, z - 180) tie where the three add up to 270.
+  angles = [x, y, 270 - x - y]
+  expect_angles(Track(keyframes([turned(angles)])), angles)
+}
+
+test "after thousands of half turns at the finest tolerance, each still goes forward and restores" {
+  keys = keyframes(List.filled_by(10_000, i => turned_scale([1, 1], F64(10 + i % 2 * 180))))
+  for i, key in Track(keys, 1e-12).curves() {
+    expect key.angles[0].to_degrees().is_near(F64(10 + i * 180), 1e-8)
+    expect is_near_matrix(key.compose().linear, keys[i].transform.linear)
+  }
+}
+
+test "a door's edited angle swings it about its hinge" {
+  var keys = keyframes([diagonal([1.0; 3]), diagonal([1.0; 3])])
+  keys[1].transform = Transform(turned([0, 0, 90]), [10, -10, 0])
+  var curves = Track(keys, pivot: [10, 0, 0]).curves()
+  expect curves.all(key => is_near(key.position, [10, 0, 0]))
+
+  curves[1].angles[2] = pi
+  open = curves[1].compose()
+  expect is_near_matrix(open.linear, turned([0, 0, 180])) and is_near(open.shift, [20, 0, 0])
+}
+
+test "values that aren't finite can't be multiplied back" {
+  var key = Track(keyframes([diagonal([0.0; 2])])).curves()[0]
+  bad = each(F64.nan(), F64.infinity())
+  if each(true, false) { key.angles[0] = bad } else { key.position[0] = bad }
+  expect key.compose() fails NotFinite {}
+}
+
+test "curve values multiply back to their key, and edited ones to what they say" (seed: u64) {
+  var rng = random.new(seed)
+  for track in samples.tracks<2>(seed) { expect_multiplied_back(edit rng, track) }
+  for track in samples.tracks<3>(seed) { expect_multiplied_back(edit rng, track) }
+}
+
+fn expect_multiplied_back<n>(edit rng: Rng, track: Track<n>) {
+  var curves = track.curves()
+  for i, edit key in curves {
+    (original, restored) = (track.keys[i].transform, key.compose())
+    expect plain.is_restored(multiplied(key), original.linear, track.tolerance)
+    expect plain.is_restored(restored.linear, original.linear, track.tolerance)
+    rounding = 1e-14 * (1 + plain.largest_entry(original.linear))
+    expect is_near(restored.apply(track.pivot), original.apply(track.pivot), rounding)
+
+    key.position = samples.vector<n>(edit rng)
+    key.reflection = if rng.below(2) == 0 { none } else { affine.Axis.all[rng.below(n)] }
+    key.stretch = samples.vector<n>(edit rng)
+    for edit x in key.shear { x = rng.float() }
+    for edit x in key.angles { x += samples.pick(edit rng, [0, 0, 1e-9, -20]) }
+    edited = key.compose()
+    expect is_near_matrix(edited.linear, multiplied(key))
+    expect is_near(edited.apply(track.pivot), key.position)
+  }
+}
+
+// This follows README.md, so that `curves` and `compose` can't agree on a mistake.
+fn multiplied<n>(key: CurveKey<n>) -> Matrix<n> {
+  reflection = plain.reflection<n>(key.reflection.map(axis => Int(axis)))
+  shape = product(reflection, plain.stretched_shear(key.stretch, key.shear))
+  product(turn_by_angles<n>(key.angles), shape)
+}
+
+test "no other angles for a key's rotation are nearer to its neighbor's" (seed: u64) {
+  for track in samples.tracks<2>(seed) { expect_nearest_angles(track) }
+  for track in samples.tracks<3>(seed) { expect_nearest_angles(track) }
+}
+
+fn expect_nearest_angles<n>(track: Track<n>) {
+  curves = track.curves()
+  leader = track.keys.find_where(key => key.transform.handedness(track.tolerance) != :flat) else 0
+  for i, key in curves {
+    neighbor = if i == leader {
+      [0.0; n * (n - 1) / 2]
+    } else {
+      curves[i + (leader - i).sign()].angles
+    }
+
+    time_sign = if i < leader { -1.0 } else { 1.0 }
+    var sum = 0.0, rival_sum = 0.0
+    for j, angle in key.angles {
+      increase = time_sign * (angle - neighbor[j])
+      expect increase.is_near(track.tolerance, pi + 1e-13)
+      sum += increase.powi(2)
+
+      rival = if j == 1 { pi - angle } else { pi + angle }
+      lowest = track.tolerance - pi
+      rival_sum += (lowest + (time_sign * (rival - neighbor[j]) - lowest).floor_mod(tau)).powi(2)
+    }
+
+    if n == 3 { expect sum.sqrt() <= rival_sum.sqrt() + 1.001e-9 }
+  }
+}
