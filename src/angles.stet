@@ -18,6 +18,61 @@ fn rotation_by<n>(angles: Angles<n>) -> Rotation<n> fails NotFinite {
   rotations.from_matrix(matrix_by<n>((i, j) => rotation.matrix[i][j]))
 }
 
+// Chooses the angles for these factors of the transform.
+fn Transform.euler_form(
+  self,
+  factors: Factors<n>,
+  neighbor: Angles<n>,
+  order: Order,
+  tolerance: Tolerance,
+) -> EulerForm<n> {
+  if n == 3 and @at_gimbal_lock(factors, neighbor[2], tolerance) is some(locked) {
+    return EulerForm { ..locked, angles: wind_toward<n>(locked.angles, neighbor, order, tolerance) }
+  }
+
+  rotation = factors.rotation
+  EulerForm { angles: nearest_angles(rotation, neighbor, order, tolerance), rotation }
+}
+
+// Returns angles with this z, if the transform is within the tolerance of gimbal lock. That's
+// judged on the matrix and not on the y angle, since noise turns a needle much further than a ball.
+fn Transform.at_gimbal_lock(
+  self,
+  factors: Factors<n>,
+  z: F64,
+  tolerance: Tolerance,
+) -> EulerForm<n>? {
+  require n == 3
+
+  [x, y, _] = rotations.euler_angles_with_z(factors.rotation, z)
+
+  // A line could be spun into lock from any distance without moving, but that isn't noise.
+  cos_y = factors.rotation.matrix[0][0].hypot(factors.rotation.matrix[1][0])
+  if cos_y > tolerance.sqrt() { return none }
+
+  exact_lock = try @restoring_form(factors, [x, (pi / 2.0).copysign(y), z], tolerance)
+  @restoring_form(factors, [x, y, z], tolerance) else exact_lock
+}
+
+// Returns none unless the factors still restore the transform, once they're given these angles.
+fn Transform.restoring_form(
+  self,
+  factors: Factors<n>,
+  euler_angles: Vector<3>,
+  tolerance: Tolerance,
+) -> EulerForm<n>? {
+  require n == 3
+
+  angles = vector_by<n * (n - 1) / 2>(i => euler_angles[i])
+  rotation = rotation_by<n>(angles)
+  restored = Factors { ..factors, rotation }.compose() catch _ { return none }
+  error = algebra.largest_entry(matrix_by<n>((i, j) => restored.linear[i][j] - @linear[i][j]))
+
+  analysis = @analyze(tolerance)
+  allowed = (tolerance * analysis.largest_stretch()).ldexp(analysis.exponent) + underflow_margin
+  if error <= allowed { EulerForm { angles, rotation } } else { none }
+}
+
 // Returns the rotation's angles that have the least sum of squared differences from the neighbor's.
 fn nearest_angles<n>(
   rotation: Rotation<n>,

@@ -78,18 +78,18 @@ fn Track.follow(self, key: Keyframe<n>, neighbor: CurveKey<n>, order: Order) -> 
   if not algebra.is_finite(position) { fail NotFinite {} }
 
   factors = key.transform.factors(@tolerance).oriented_like(neighbor)
-  angles = nearest_angles(factors.rotation, neighbor.angles, order, @tolerance)
+  unedited = key.transform.euler_form(factors, neighbor.angles, order, @tolerance)
   CurveKey {
     time: key.time,
     position,
     reflection: factors.reflection,
     stretch: factors.stretch,
     shear: factors.shear,
-    angles,
+    angles: unedited.angles,
     quaternion: neighbor.continue_quaternion(factors.rotation, order, @tolerance),
     pivot: @pivot,
     rotation: factors.rotation,
-    unedited: EulerForm { angles, rotation: factors.rotation },
+    unedited,
   }
 }
 

@@ -95,11 +95,21 @@ pub fn Rotation.euler_angles(self) -> Vector<3> {
   cos_y = m[0][0].hypot(m[1][0])
   z = if cos_y < 1e-14 { 0.0 } else { m[1][0].atan2(m[0][0]) }
   y = (-m[2][0]).atan2(cos_y)
+  [x_angle(m, z), without_negative_zero(y), z]
+}
 
-  // x is read with z undone, so that it makes up for z's error near gimbal lock.
+// Returns the Euler angles that go with a chosen z. They only give the rotation near gimbal lock.
+pub fn euler_angles_with_z<n>(rotation: Rotation<n>, z: F64) -> Vector<3> {
+  m = rotation.matrix_in_space()
+  y = (-m[2][0]).atan2(z.cos() * m[0][0] + z.sin() * m[1][0])
+  [x_angle(m, z), y, z]
+}
+
+// x is read with z undone, so that it makes up for z's error near gimbal lock.
+fn x_angle(m: Matrix<3>, z: F64) -> F64 {
   sin_x = z.sin() * m[0][2] - z.cos() * m[1][2]
   cos_x = z.cos() * m[1][1] - z.sin() * m[0][1]
-  [without_negative_zero(sin_x.atan2(cos_x)), without_negative_zero(y), z]
+  without_negative_zero(sin_x.atan2(cos_x))
 }
 
 // Returns x, y, z and w, with a length of 1. Of the two answers it's the one with a positive w, or
