@@ -79,6 +79,7 @@ pub fn Blend.at(self, fraction: F64) -> Transform<n> fails FractionOutOfRange | 
   claim (fails FractionOutOfRange) == not (0.0 <= fraction <= 1.0)
 
   // What the ends share doesn't jitter. Only a swing about a pivot moves a shift that they share.
+  claim if @start == @end and 0.0 <= fraction <= 1.0 { succeeds and result == @start }
   claim if succeeds and @start.linear == @end.linear { result.linear == @start.linear }
   claim if succeeds and (@pivot == [0.0; n] or @start.linear == @end.linear) {
     every i in 0..n {

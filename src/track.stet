@@ -33,6 +33,40 @@ pub type Track<n> {
   // Blend i goes from key i to the next.
   blends: List<Blend<n>>,
 } where 2 <= n <= 3 and keys.size == blends.size + 1
+  claim every key in @keys { key.time.is_finite() }
+  claim every j in 0..@keys.size {
+    every i in 0..j { @keys[i].time < @keys[j].time }
+  }
+  claim every i, blend in @blends { joins(blend, @keys[i], @keys[i + 1], @tolerance, @pivot) }
+
+// Whether this is the blend that a user would make for these keys.
+spec fn joins<n>(
+  blend: Blend<n>,
+  start: Keyframe<n>,
+  end: Keyframe<n>,
+  tolerance: Tolerance,
+  pivot: Vector<n>,
+) -> Bool {
+  if not identical((blend.start, blend.end), (start.transform, end.transform)) { return false }
+  identical(blend, Blend.new(start.transform, end.transform, tolerance).with_pivot(pivot)) catch _ {
+    false
+  }
+}
+
+// What's wrong with key i, if anything.
+spec fn fault<n>(keys: [Keyframe<n>], i: Size, tolerance: Tolerance) -> TrackError? {
+  require i < keys.size
+
+  if not keys[i].time.is_finite() { return :time_not_finite(i) }
+  if i == 0 { return none }
+  if not (keys[i - 1].time < keys[i].time) { return :time_out_of_order(i) }
+  hands = (keys[i - 1].transform.handedness(tolerance), keys[i].transform.handedness(tolerance))
+  if hands is (:mirrored, :unmirrored) | (:unmirrored, :mirrored) {
+    :opposite_handedness(i)
+  } else {
+    none
+  }
+}
 
 // A flat key may stand between a mirrored and an unmirrored one.
 pub fn Track.new(
@@ -42,11 +76,39 @@ pub fn Track.new(
 ) -> Track<n> fails TrackError {
   require 2 <= n <= 3
 
+  spec is_pivot_finite = pivot.all(x => x.is_finite())
+
+  claim succeeds
+    == (keys.size > 0
+      and is_pivot_finite
+      and every i in 0..keys.size { fault(keys, i, tolerance) is none })
+  claim if succeeds {
+    identical((result.keys, result.tolerance, result.pivot), (keys, tolerance, pivot))
+  }
+
+  claim if fails :no_keys { keys.size == 0 }
+  claim if fails :pivot_not_finite { not is_pivot_finite }
+  claim every i in 0..keys.size {
+    if is_pivot_finite
+        and fault(keys, i, tolerance) is some(first)
+        and every j in 0..i { fault(keys, j, tolerance) is none } {
+      fails refusal and refusal == first
+    }
+  }
+
   if keys.is_empty() { fail :no_keys }
   if not algebra.is_finite(pivot) { fail :pivot_not_finite }
 
   var blends = List<Blend<n>>()
   for i, key in keys {
+    invariant blends.size == max(i - 1, 0)
+    invariant every j in 0..i { fault(keys, j, tolerance) is none }
+    invariant every k in 0..i {
+      every j in 0..k { keys[j].time < keys[k].time }
+    }
+
+    invariant every j, made in blends { joins(made, keys[j], keys[j + 1], tolerance, pivot) }
+
     if not key.time.is_finite() { fail :time_not_finite(i) }
     if i == 0 { continue }
     if key.time <= keys[i - 1].time { fail :time_out_of_order(i) }
@@ -63,6 +125,34 @@ pub fn Track.new(
 // Returns the transform at a time. The first key is held before it, and the last key after it. This
 // fails if the time isn't finite, or where a blend's frame would be too large.
 pub fn Track.at(self, time: F64) -> Transform<n> fails NotFinite {
+  spec first = @keys[0]
+  spec last = @keys[@keys.size - 1]
+
+  claim time.is_finite() or fails
+  claim every key in @keys {
+    if time == key.time { succeeds and identical(result, key.transform) }
+  }
+
+  claim if time.is_finite() and time < first.time {
+    succeeds and identical(result, first.transform)
+  }
+
+  claim if time.is_finite() and time > last.time { succeeds and identical(result, last.transform) }
+  claim every i, blend in @blends {
+    if @keys[i].time < time < @keys[i + 1].time {
+      fraction = fraction_passed(time, @keys[i].time, @keys[i + 1].time)
+      frame = some(blend.at(fraction)) catch _ { none }
+      if succeeds { identical(some(result), frame) } else { frame is none }
+    }
+  }
+
+  // Between equal keys nothing moves, whatever the pivot.
+  claim every i in 1..@keys.size {
+    if @keys[i - 1].time < time < @keys[i].time and @keys[i - 1].transform == @keys[i].transform {
+      succeeds and result == @keys[i].transform
+    }
+  }
+
   if not time.is_finite() { fail NotFinite {} }
   next = @keys.partition_point(key => key.time <= time)
   if next == 0 { return @keys[0].transform }
@@ -70,6 +160,12 @@ pub fn Track.at(self, time: F64) -> Transform<n> fails NotFinite {
   latest = @keys[next - 1]
   if next == @keys.size or time == latest.time { return latest.transform }
   fraction = fraction_passed(time, latest.time, @keys[next].time)
+  prove identical(@blends[next - 1].start, latest.transform)
+  prove identical(@blends[next - 1].end, @keys[next].transform)
+  prove every i in 1..@keys.size {
+    if @keys[i - 1].time < time < @keys[i].time { i == next }
+  }
+
   @blends[next - 1].at(fraction) catch FractionOutOfRange(_) {
     panic("a time between two keys is a fraction from 0 to 1")
   }
