@@ -30,12 +30,55 @@ table Order | sign: F64 {
 // Returns the values of each key, in order. Fails only if a stretch or a position is too large for
 // an F64.
 pub fn Track.curves(self) -> List<CurveKey<n>> fails NotFinite {
+  claim if succeeds {
+    result.size == @keys.size and every i, values in result { @is_true_to(@keys[i], values) }
+  }
+
+  // A sprite that's flipped in x never reads as flipped in y at the next key.
+  claim if succeeds {
+    every i in 1..@keys.size {
+      if @is_mirrored(@keys[i - 1]) and @is_mirrored(@keys[i]) {
+        result[i].reflection == result[i - 1].reflection
+      }
+    }
+  }
+
   // A flat key fits too many answers to lead the others.
   leader = @keys.find_where(key => key.transform.handedness(@tolerance) != :flat) else 0
   var curves = List.filled(@keys.size, @follow(@keys[leader], CurveKey<n>.identity(), :later))
-  for i in leader + 1..@keys.size { curves[i] = @follow(@keys[i], curves[i - 1], :later) }
-  for i in reverse 0..leader { curves[i] = @follow(@keys[i], curves[i + 1], :earlier) }
+  for i in leader + 1..@keys.size {
+    invariant every j in leader..i { @is_true_to(@keys[j], curves[j]) }
+    invariant every j in leader + 1..i {
+      if @is_mirrored(@keys[j - 1]) and @is_mirrored(@keys[j]) {
+        curves[j].reflection == curves[j - 1].reflection
+      }
+    }
+
+    curves[i] = @follow(@keys[i], curves[i - 1], :later)
+  }
+
+  spec after_leader = curves
+  for i in reverse 0..leader {
+    invariant every j in i..@keys.size { @is_true_to(@keys[j], curves[j]) }
+    invariant every j in leader..@keys.size { identical(curves[j], after_leader[j]) }
+
+    curves[i] = @follow(@keys[i], curves[i + 1], :earlier)
+  }
+
   curves
+}
+
+spec fn Track.is_mirrored(self, key: Keyframe<n>) -> Bool {
+  key.transform.handedness(@tolerance) == :mirrored
+}
+
+// What holds of a key's values, whatever its neighbor's are.
+spec fn Track.is_true_to(self, key: Keyframe<n>, values: CurveKey<n>) -> Bool {
+  own = key.transform.factors(@tolerance) catch _ { return false }
+  identical((values.time, values.stretch, values.shear), (key.time, own.stretch, own.shear))
+    and identical((values.position, values.pivot), (key.transform.apply(@pivot), @pivot))
+    and (key.transform.handedness(@tolerance) == :flat
+      or (values.reflection is not none) == @is_mirrored(key))
 }
 
 // Multiplies the values together, about the track's pivot. They may have been edited to any finite
@@ -74,6 +117,11 @@ fn CurveKey.identity() -> CurveKey<n> {
 }
 
 fn Track.follow(self, key: Keyframe<n>, neighbor: CurveKey<n>, order: Order) -> CurveKey<n> {
+  claim if succeeds { @is_true_to(key, result) }
+  claim if succeeds and @is_mirrored(key) and neighbor.reflection is not none {
+    result.reflection == neighbor.reflection
+  }
+
   position = key.transform.apply(@pivot)
   if not algebra.is_finite(position) { fail NotFinite {} }
 
