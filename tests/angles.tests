@@ -123,6 +123,12 @@ test "after thousands of half turns at the finest tolerance, each still goes for
   }
 }
 
+test "a key whose factors need all of the tolerance is still restored" {
+  matrix = [[-0.000010000000000000006, 1.0000000000000009e-9], [0.1, 0.0]]
+  restored = Track(keyframes([matrix]), 1e-12).curves()[0].compose()
+  expect plain.is_restored(restored.linear, matrix, 1e-12)
+}
+
 test "a door's edited angle swings it about its hinge" {
   var keys = keyframes([diagonal([1.0; 3]), diagonal([1.0; 3])])
   keys[1].transform = Transform(turned([0, 0, 90]), [10, -10, 0])
@@ -151,7 +157,7 @@ fn expect_multiplied_back<n>(edit rng: Rng, track: Track<n>) {
   var curves = track.curves()
   for i, edit key in curves {
     (original, restored) = (track.keys[i].transform, key.compose())
-    expect plain.is_restored(multiplied(key), original.linear, track.tolerance)
+    expect plain.is_restored(multiplied(key), restored.linear, 1e-13)
     expect plain.is_restored(restored.linear, original.linear, track.tolerance)
     rounding = 1e-14 * (1 + plain.largest_entry(original.linear))
     expect is_near(restored.apply(track.pivot), original.apply(track.pivot), rounding)

@@ -73,8 +73,9 @@ fn expect_own_values<n>(track: Track<n>) {
     expect key.position == plain.shifted_image(transform.linear, transform.shift, track.pivot)
     expect plain.length(key.quaternion).is_near(1, 1e-15)
 
+    // The factors may need all of the tolerance, so the rounding in this product comes on top.
     restored = product(orientation(key), plain.stretched_shear(key.stretch, key.shear))
-    expect plain.is_restored(restored, transform.linear, track.tolerance)
+    expect plain.is_restored(restored, transform.linear, track.tolerance + 1e-14)
   }
 }
 
