@@ -202,8 +202,9 @@ fn expect_nearest_angles<n>(track: Track<n>) {
       expect increase.is_near(track.tolerance, pi + 1e-13)
       sum += increase.powi(2)
 
+      // One that misses a half turn by just the tolerance may be rounded up to an increase.
       rival = if j == 1 { pi - angle } else { pi + angle }
-      lowest = track.tolerance - pi
+      lowest = track.tolerance - pi + 1e-13
       rival_sum += (lowest + (time_sign * (rival - neighbor[j]) - lowest).floor_mod(tau)).powi(2)
     }
 
