@@ -91,12 +91,12 @@ pub fn Blend.at(self, fraction: F64) -> Transform<n> fails FractionOutOfRange | 
   if fraction == 0.0 { return @start }
   if fraction == 1.0 { return @end }
 
-  var shift = algebra.mix(@start.shift, @end.shift, fraction)
-
   // Rounding would make a pose that's held jitter.
-  if @start.linear == @end.linear { return Transform.new(@start.linear, shift) }
-  if @pivot != [0.0; n] { shift = algebra.add(shift, @swing(fraction)) }
-  Transform.new(@motion.at(fraction), shift)
+  is_held = @start.linear == @end.linear
+  linear = if is_held { @start.linear } else { @motion.at(fraction) }
+  shift = algebra.mix(@start.shift, @end.shift, fraction)
+  if is_held or @pivot == [0.0; n] { return Transform.new(linear, shift) }
+  Transform.new(linear, algebra.add(shift, @swing(fraction)))
 }
 
 // Returns the shift that puts the pivot back on its straight line. A frame's linear map is a mix of
