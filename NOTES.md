@@ -44,4 +44,7 @@ None.
 - In a track's curves, a key has its own factors' stretch and shear. The rest follows its neighbor on the side toward the first key that isn't flat, or key 0 if all are. That key follows the identity, as if the identity came before it.
 - A mirrored key reflects its neighbor's axis, or else the one that leaves its rotation nearest to the neighbor's. A flat key takes its neighbor's reflection, or lack of one, and the nearest rotation that then fits.
 - A key's angles are those with the least sum of squared differences from its neighbor's. A difference within the tolerance of a half turn is an increase with time. At gimbal lock, the z angle keeps its neighbor's value.
+- Of two sets of Euler angles whose distances from the neighbor's are within 1e-9, a key takes the one whose y is within a quarter turn of zero, apart from whole turns.
+- A key is at gimbal lock if it's restored within the tolerance by angles whose y is exactly a quarter turn either way, and the cosine of its own y is at most the tolerance's square root. It keeps the y that fits best, if that restores it too.
+- A pivot may be any finite point. If it's so distant that a position, or the swing between two keys, overflows an F64, then `curves` or that inner frame fails with `NotFinite`. The keys still play.
 - A key's quaternion has the sign that's nearer to its neighbor's. Within the tolerance of a half turn, it goes the way that a blend's half turns go.
