@@ -7,8 +7,8 @@ pub module
 
 must only panic explicitly
 
-part src/angles, src/blend, src/classes, src/curves, src/factors, src/fixed_set, src/flatness
-part src/polar, src/track, src/turned_scale
+part src/angles, src/blend, src/classes, src/curves, src/ease, src/factors, src/fixed_set
+part src/flatness, src/polar, src/track, src/turned_scale
 
 import math { pi, tau }
 import ./src/algebra { matrix_by, vector_by, without_negative_zero }

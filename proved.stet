@@ -1,6 +1,6 @@
 // Rules about several calls. This file is only here for its proofs, and users can't import it.
 
-import ./affine { Blend, Keyframe, Matrix, Rotation, Tolerance, Track, Transform }
+import ./affine { Blend, Ease, Keyframe, Matrix, Rotation, Tolerance, Track, Transform }
 
 // `==` lets 0.0 pass for -0.0, and `identical` compares every bit.
 pub proof fn equal_transforms_have_identical_factors<n>(
@@ -48,7 +48,8 @@ fn use_everything<n>(transform: Transform<n>, tolerance: Tolerance, number: F64)
   _ = (transform.factors(tolerance).compose(), transform.polar(tolerance).compose())
   _ = Blend(transform, transform, tolerance).with_pivot(transform.shift).at(number)
 
-  track = Track([Keyframe { time: number, transform }], tolerance, transform.shift)
+  ease = Ease(number, number)
+  track = Track([Keyframe { time: number, transform, ease }], tolerance, transform.shift)
   _ = (track.at(number), track.curves().map(key => key.compose()))
 
   rotation = Rotation<n>.from_angle(number)

@@ -90,7 +90,11 @@ pub fn Blend.at(self, fraction: F64) -> Transform<n> fails FractionOutOfRange | 
   if not (0.0 <= fraction <= 1.0) { fail FractionOutOfRange { fraction } }
   if fraction == 0.0 { return @start }
   if fraction == 1.0 { return @end }
+  @frame(fraction)
+}
 
+// Outside 0 to 1, this carries the motion on beyond an end.
+fn Blend.frame(self, fraction: F64) -> Transform<n> {
   // Rounding would make a pose that's held jitter.
   is_held = @start.linear == @end.linear
   linear = if is_held { @start.linear } else { @motion.at(fraction) }

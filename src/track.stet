@@ -2,7 +2,8 @@
 
 part of affine
 
-pub data Keyframe<n> { time: F64, transform: Transform<n> }
+// The ease shapes the motion from this key to the next.
+pub data Keyframe<n> { time: F64, transform: Transform<n>, ease: Ease = steady }
 
 // Why a track was refused. A number is the first key at fault, counting from 0. Where two neighbors
 // don't go together, it's the later one.
@@ -12,6 +13,7 @@ pub type TrackError =
   | time_not_finite(Int)
   | time_out_of_order(Int)
   | opposite_handedness(Int)
+  | ease_out_of_range(Int)
 
 TrackError is Shown {
   fn text(self) -> LogLine {
@@ -22,6 +24,8 @@ TrackError is Shown {
       :time_out_of_order(key) => "the time of key {key} isn't later than the one before it"
       :opposite_handedness(key) =>
         "key {key} can't be blended with the one before it, since only one of them is mirrored"
+      :ease_out_of_range(key) =>
+        "the ease of key {key} has a speed that isn't a number from -10 to 10"
     }
   }
 }
@@ -58,14 +62,17 @@ spec fn fault<n>(keys: [Keyframe<n>], i: Size, tolerance: Tolerance) -> TrackErr
   require i < keys.size
 
   if not keys[i].time.is_finite() { return :time_not_finite(i) }
-  if i == 0 { return none }
-  if not (keys[i - 1].time < keys[i].time) { return :time_out_of_order(i) }
-  hands = (keys[i - 1].transform.handedness(tolerance), keys[i].transform.handedness(tolerance))
-  if hands is (:mirrored, :unmirrored) | (:unmirrored, :mirrored) {
-    :opposite_handedness(i)
-  } else {
-    none
+  if i > 0 {
+    if not (keys[i - 1].time < keys[i].time) { return :time_out_of_order(i) }
+    hands = (keys[i - 1].transform.handedness(tolerance), keys[i].transform.handedness(tolerance))
+    if hands is (:mirrored, :unmirrored) | (:unmirrored, :mirrored) {
+      return :opposite_handedness(i)
+    }
   }
+
+  ease = keys[i].ease
+  if -10.0 <= ease.leaving <= 10.0 and -10.0 <= ease.reaching <= 10.0 { return none }
+  :ease_out_of_range(i)
 }
 
 // A flat key may stand between a mirrored and an unmirrored one.
@@ -110,13 +117,16 @@ pub fn Track.new(
     invariant every j, made in blends { joins(made, keys[j], keys[j + 1], tolerance, pivot) }
 
     if not key.time.is_finite() { fail :time_not_finite(i) }
-    if i == 0 { continue }
-    if key.time <= keys[i - 1].time { fail :time_out_of_order(i) }
-    blend = Blend.new(keys[i - 1].transform, key.transform, tolerance) catch _ {
-      fail :opposite_handedness(i)
+    if i > 0 {
+      if key.time <= keys[i - 1].time { fail :time_out_of_order(i) }
+      blend = Blend.new(keys[i - 1].transform, key.transform, tolerance) catch _ {
+        fail :opposite_handedness(i)
+      }
+
+      blends.push(Blend { ..blend, pivot })
     }
 
-    blends.push(Blend { ..blend, pivot })
+    if not key.ease.is_in_range() { fail :ease_out_of_range(i) }
   }
 
   Track { keys, tolerance, pivot, blends }
@@ -138,15 +148,26 @@ pub fn Track.at(self, time: F64) -> Transform<n> fails NotFinite {
   }
 
   claim if time.is_finite() and time > last.time { succeeds and identical(result, last.transform) }
+
+  // With no ease, a frame is the blend's at the fraction of the time that has passed.
   claim every i, blend in @blends {
-    if @keys[i].time < time < @keys[i + 1].time {
+    if @keys[i].time < time < @keys[i + 1].time and @keys[i].ease == Ease(1, 1) {
       fraction = fraction_passed(time, @keys[i].time, @keys[i + 1].time)
       frame = some(blend.at(fraction)) catch _ { none }
       if succeeds { identical(some(result), frame) } else { frame is none }
     }
   }
 
-  // Between equal keys nothing moves, whatever the pivot.
+  // With any ease, it's the blend's at the progress, unless that's beyond a key.
+  claim every i, blend in @blends {
+    progress = @keys[i].ease.progress(fraction_passed(time, @keys[i].time, @keys[i + 1].time))
+    if @keys[i].time < time < @keys[i + 1].time and 0.0 <= progress <= 1.0 {
+      frame = some(blend.at(progress)) catch _ { none }
+      if succeeds { identical(some(result), frame) } else { frame is none }
+    }
+  }
+
+  // Between equal keys nothing moves, whatever the pivot and the ease.
   claim every i in 1..@keys.size {
     if @keys[i - 1].time < time < @keys[i].time and @keys[i - 1].transform == @keys[i].transform {
       succeeds and result == @keys[i].transform
@@ -160,15 +181,16 @@ pub fn Track.at(self, time: F64) -> Transform<n> fails NotFinite {
   latest = @keys[next - 1]
   if next == @keys.size or time == latest.time { return latest.transform }
   fraction = fraction_passed(time, latest.time, @keys[next].time)
+  if not (0.0 <= fraction <= 1.0) { panic("a time between two keys is a fraction from 0 to 1") }
   prove identical(@blends[next - 1].start, latest.transform)
   prove identical(@blends[next - 1].end, @keys[next].transform)
   prove every i in 1..@keys.size {
     if @keys[i - 1].time < time < @keys[i].time { i == next }
   }
 
-  @blends[next - 1].at(fraction) catch FractionOutOfRange(_) {
-    panic("a time between two keys is a fraction from 0 to 1")
-  }
+  blend = @blends[next - 1]
+  progress = latest.ease.progress(fraction)
+  blend.at(progress) catch FractionOutOfRange(_) { blend.frame(progress) }
 }
 
 fn fraction_passed(time: F64, start: F64, end: F64) -> F64 {

@@ -91,6 +91,17 @@ pub fn turn_by_quaternion<n>(quaternion: [F64; 4]) -> [[F64; n]; n] {
   if sine < 1e-100 { diagonal([1.0; n]) } else { turn_about<n>([x, y, z], 2 * sine.atan2(w)) }
 }
 
+// How far an ease of (a, b) has gone, when the fraction u of the time has passed.
+pub fn progress(a: F64, b: F64, u: F64) -> F64 {
+  3 * u.powi(2) - 2 * u.powi(3) + a * u * (1 - u).powi(2) - b * u.powi(2) * (1 - u)
+}
+
+pub fn along<n>(start: [F64; n], end: [F64; n], fraction: F64) -> [F64; n] {
+  var point = start
+  for i in 0..n { point[i] += fraction * (end[i] - start[i]) }
+  point
+}
+
 pub fn stretched_shear<n>(stretch: [F64; n], amounts: [F64]) -> [[F64; n]; n] {
   var shear = diagonal([1.0; n])
   for at, amount in amounts {
