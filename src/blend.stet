@@ -38,6 +38,8 @@ type Motion<n> {
   start_orientation: Matrix<n>,
   turn_axis: Vector<3>,
   turn_angle: F64,
+  // How thin a direction may get beyond the ends. There's no limit if either of them is flat.
+  least_stretch: F64?,
 } where 2 <= n <= 3
 
 // A flat end is neither mirrored nor unmirrored, so it blends with anything.
@@ -128,7 +130,9 @@ fn motion_between<n>(start: Analysis<n>, end: Analysis<n>, tolerance: Tolerance)
   (from, to) = (start.orientation(reference), end.orientation(reference))
   turn = rotations.from_matrix(algebra.multiply(to, algebra.transpose(from)))
   var start_stretch = start.without_orientation(from), end_stretch = end.without_orientation(to)
+  var least_stretch: F64? = none
   if not start.is_flat() and not end.is_flat() {
+    least_stretch = min(start.least_stretch(), end.least_stretch())
     for i in 0..n {
       start_stretch[i][i] += underflow_margin
       end_stretch[i][i] += underflow_margin
@@ -141,6 +145,7 @@ fn motion_between<n>(start: Analysis<n>, end: Analysis<n>, tolerance: Tolerance)
     start_orientation: from,
     turn_axis: turn.axis(),
     turn_angle: angle_to_sweep(turn, tolerance),
+    least_stretch,
   }
 }
 
@@ -194,11 +199,19 @@ fn Analysis.without_orientation(self, orientation: Matrix<n>) -> Matrix<n> {
 }
 
 fn Motion.at(self, fraction: F64) -> Matrix<n> {
+  algebra.multiply(@orientation_at(fraction), @stretch_at(fraction))
+}
+
+fn Motion.orientation_at(self, fraction: F64) -> Matrix<n> {
+  turn = rotations.matrix_about<n>(@turn_axis, @turn_angle * fraction)
+  algebra.multiply(turn, @start_orientation)
+}
+
+fn Motion.stretch_at(self, fraction: F64) -> Matrix<n> {
   var stretch = @start_stretch
   for i in 0..n {
     stretch[i] = algebra.mix(stretch[i], @end_stretch[i], fraction)
   }
 
-  turn = rotations.matrix_about<n>(@turn_axis, @turn_angle * fraction)
-  algebra.multiply(algebra.multiply(turn, @start_orientation), stretch)
+  stretch
 }

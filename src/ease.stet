@@ -29,3 +29,59 @@ fn cubic(u: F64, start_slope: F64, end_slope: F64) -> F64 {
   rest = 1.0 - u
   u * (start_slope * rest * rest + (3.0 - end_slope) * u * rest + u * u)
 }
+
+// Returns the frame at a progress under 0 or over 1. Out there a stretch can shrink through zero,
+// so unless an end is flat, any direction that would collapse is held open.
+fn Blend.frame_beyond(self, progress: F64, tolerance: Tolerance) -> Transform<n> {
+  frame = @frame(progress)
+  if @start.linear == @end.linear { return frame }
+  padding = @motion.padding(progress, tolerance) else return frame
+
+  // The padding mustn't move the pivot.
+  shift = algebra.subtract(frame.shift, algebra.apply(padding, @pivot))
+  Transform.new(matrix_by<n>((i, j) => frame.linear[i][j] + padding[i][j]), shift)
+}
+
+// A shape that shrinks evenly isn't flat until it's a point, so it has to stop somewhere before
+// that. This much of a key's thinnest stretch is too little to see, and well above F32's noise.
+fn Analysis.least_stretch(self) -> F64 {
+  (1e-5 * @smallest_stretch()).ldexp(@exponent) + underflow_margin
+}
+
+// More than rounding can take off a frame's thinnest stretch, as a fraction of the largest entry.
+const rounding_margin = 3e-14
+
+// Returns what has to be added to a frame's linear map to keep it from collapsing, if anything. It
+// grows from zero as a direction gets too thin, so it makes no jump.
+fn Motion.padding(self, progress: F64, tolerance: Tolerance) -> Matrix<n>? {
+  least_stretch = try @least_stretch
+  stretch = @stretch_at(progress)
+  size = max(algebra.largest_entry(stretch), least_stretch)
+  axes = signed_axes(matrix_by<n>((i, j) => stretch[i][j] / size))
+
+  flat = max(axes.first()?.stretch else 0.0, 0.0) * tolerance / 2.0
+  floor = max(least_stretch / size, flat + rounding_margin + underflow_margin / size)
+  if axes.all(axis => axis.stretch >= floor) { return none }
+
+  var missing = [[0.0; n]; n]
+  for axis in axes {
+    shortfall = max(floor - axis.stretch, 0.0)
+    algebra.add_outer_product(edit missing, algebra.scale(axis.input, shortfall), axis.input)
+  }
+
+  padding = algebra.multiply(@orientation_at(progress), missing)
+  matrix_by<n>((i, j) => padding[i][j] * size)
+}
+
+// Returns the axes of a symmetric matrix whose entries are at most 1, from the most stretched down.
+// One that it reverses has a negative stretch.
+fn signed_axes<n>(matrix: Matrix<n>) -> List<PrincipalAxis<n>> {
+  // Adding this to every stretch makes them all positive, and moves no axis.
+  lift = 4.0
+  var lifted = matrix_by<n>((i, j) => (matrix[i][j] + matrix[j][i]) / 2.0)
+  for i in 0..n { lifted[i][i] += lift }
+
+  var axes = principal_axes(lifted)
+  for edit axis in axes { axis.stretch -= lift }
+  axes
+}

@@ -190,7 +190,7 @@ pub fn Track.at(self, time: F64) -> Transform<n> fails NotFinite {
 
   blend = @blends[next - 1]
   progress = latest.ease.progress(fraction)
-  blend.at(progress) catch FractionOutOfRange(_) { blend.frame(progress) }
+  blend.at(progress) catch FractionOutOfRange(_) { blend.frame_beyond(progress, @tolerance) }
 }
 
 fn fraction_passed(time: F64, start: F64, end: F64) -> F64 {

@@ -1,10 +1,12 @@
 import affine {
-  Blend, Ease, FractionOutOfRange, Keyframe, Matrix, Track, TrackError, Transform, Vector,
+  Blend, Ease, FractionOutOfRange, Keyframe, Matrix, Tolerance, Track, TrackError, Transform,
+  Vector,
 }
 import math { pi }
 import random { Rng }
+import ./exact
 import ./plain { along, diagonal, is_near, is_near_matrix, product, turn_about, turned_scale }
-import ./samples { pick }
+import ./samples { Entry, pick }
 
 fn eased<n>(start: Transform<n>, end: Transform<n>, ease: Ease) -> List<Keyframe<n>> {
   [Keyframe { time: 0, transform: start, ease }, Keyframe { time: 1, transform: end }]
@@ -148,7 +150,11 @@ fn any_motion<n>(edit rng: Rng, stretches: [F64]) -> KnownMotion<n> {
 }
 
 fn KnownMotion.at(self, progress: F64) -> Matrix<n> {
-  stretch = along(@start_stretch, @end_stretch, progress)
+  // A direction that would collapse stops at 1e-5 of the keys' thinnest stretch.
+  thinnest = min(@start_stretch.min() else 0.0, @end_stretch.min() else 0.0)
+  var stretch = along(@start_stretch, @end_stretch, progress)
+  for edit x in stretch { x = max(x, 1e-5 * thinnest) }
+
   facing = product(turn_about<n>(@turn_axis, @turn_angle * progress), @orientation)
   product(facing, product(diagonal(stretch), @stretch_axes))
 }
@@ -157,6 +163,14 @@ test "the turn, the stretch and the pivot's path all follow the progress" (seed:
   var rng = random.new(seed)
   expect_followed<2>(edit rng, [1, 1.1, 1.4])
   expect_followed<3>(edit rng, [1, 1.1, 1.4])
+}
+
+test "all of the motion but a direction that would collapse still follows the progress" (
+  seed: u64,
+) {
+  var rng = random.new(seed)
+  expect_followed<2>(edit rng, [0.05, 0.3, 1, 3])
+  expect_followed<3>(edit rng, [0.05, 0.3, 1, 3])
 }
 
 fn expect_followed<n>(edit rng: Rng, stretches: [F64]) {
@@ -178,4 +192,85 @@ fn expect_followed<n>(edit rng: Rng, stretches: [F64]) {
 
 fn place<n>(transform: Transform<n>, point: Vector<n>) -> Vector<n> {
   plain.shifted_image(transform.linear, transform.shift, point)
+}
+
+test "a stretch that would pass through zero is held open, and one that only nears it isn't" {
+  (large, small) = ([1.0; 3], [0.1, 0.1112, 2.0])
+  track = each(scaling(large, small, Ease(5, 0)), scaling(small, large, Ease(0, 5)))
+  expect is_near_matrix(track.at(0.5).linear, diagonal([1e-6, 1e-4, 2.125]))
+}
+
+test "a shape that shrinks evenly neither vanishes nor comes back upside down" {
+  // The progress is 2 with the first ease, where the scale would be exactly zero.
+  track = scaling<2>([2, 2], [1, 1], each(Ease(6, -6), Ease(10, -10)))
+  expect is_near_matrix(track.at(0.5).linear, diagonal([1e-5; 2]))
+}
+
+test "a direction is held where the track's own tolerance would call it flat" {
+  keys = eased(Transform<2>.identity(), Transform(diagonal([1.0, 0.112])), Ease(5, 0))
+  expect is_near_matrix(Track(keys).at(0.5).linear, diagonal([1.0, 0.001]))
+
+  frame = Track(keys, 0.01).at(0.5)
+  expect is_near_matrix(frame.linear, diagonal([1.0, 0.005]))
+  expect frame.handedness(0.01) == :unmirrored
+}
+
+test "a hinge stays in place while a direction is held open" {
+  end = Transform(turned_scale([0.1, 1], 90), [10, -1])
+  track = Track(eased(Transform<2>.identity(), end, Ease(10, -10)), pivot: [10, 0])
+  for step in 0..=20 {
+    expect is_near(place(track.at(F64(step) / 20), [10, 0]), [10, 0])
+  }
+}
+
+test "an eased track of hard matrices gives its keys, and neither jumps nor collapses" (seed: u64) {
+  var rng = random.new(seed)
+  for track in samples.tracks<2>(seed) { expect_all_joined(edit rng, track) }
+  for track in samples.tracks<3>(seed) { expect_all_joined(edit rng, track) }
+}
+
+fn expect_all_joined<n>(edit rng: Rng, steady: Track<n>) {
+  keys = steady.keys.map(key => Keyframe { ..key, ease: any_ease(edit rng) })
+  track = Track(keys, steady.tolerance, steady.pivot)
+  for i in 1..keys.size { expect_joined(track, keys[i - 1], keys[i], rng.float()) }
+}
+
+fn expect_joined<n>(track: Track<n>, from: Keyframe<n>, to: Keyframe<n>, fraction: F64) {
+  (start, end) = (from.transform, to.transform)
+  expect track.at(from.time) == start and track.at(to.time) == end
+
+  time = from.time + fraction * (to.time - from.time)
+  size = plain.largest_entry(start.linear) + plain.largest_entry(end.linear)
+  for (now, toward) in [(from.time, to.time), (time, to.time), (to.time, from.time)] {
+    (frame, next) = (track.at(now), track.at(now.nextafter(toward)))
+    expect is_near_matrix(next.linear, frame.linear, 1e-11 * size + 2e-322)
+    expect is_near(next.shift, frame.shift, 1e-11 * (1 + size))
+  }
+
+  hand = start.handedness(track.tolerance)
+  if hand == :flat or end.handedness(track.tolerance) == :flat { return }
+  frame = track.at(time)
+  expect exact.determinant_sign(frame.linear) == exact.determinant_sign(start.linear)
+  expect exact.relative_stretches(frame.linear)[n - 1] > 0.499 * track.tolerance
+
+  // Between the keys, a frame is only as far from flat as they are. Beyond them it has a margin.
+  progress = plain.progress(from.ease.leaving, from.ease.reaching, fraction)
+  if not (-1e-9 < progress < 1 + 1e-9) { expect frame.handedness(track.tolerance) == hand }
+}
+
+test "any two matrices are joined by any ease, at any tolerance" (
+  planar: [[[Entry; 2]; 2]; 2],
+  spatial: [[[Entry; 3]; 3]; 2],
+  tolerance: Tolerance,
+  seed: u64,
+) {
+  var rng = random.new(seed)
+  expect_all_joined(edit rng, track_with_room(edit rng, planar, tolerance))
+  expect_all_joined(edit rng, track_with_room(edit rng, spatial, tolerance))
+}
+
+// Shrinks the matrices, so that no ease can carry a frame beyond an F64.
+fn track_with_room<n>(edit rng: Rng, entries: [[[Entry; n]; n]], tolerance: F64) -> Track<n> {
+  matrices = entries.map(rows => product(diagonal([0.125; n]), samples.from_entries(rows)))
+  Track(samples.blendable_keyframes(edit rng, matrices, tolerance), tolerance)
 }
