@@ -31,7 +31,15 @@ pub fn scale<n>(vector: Vector<n>, factor: F64) -> Vector<n> {
 
 // Goes the fraction t of the way from a to b. A component that they share stays exactly as it is.
 pub fn mix<n>(a: Vector<n>, b: Vector<n>, t: F64) -> Vector<n> {
-  vector_by<n>(i => if a[i] == b[i] { a[i] } else { (1.0 - t) * a[i] + t * b[i] })
+  vector_by<n>(i => if a[i] == b[i] { a[i] } else { mix_numbers(a[i], b[i], t) })
+}
+
+fn mix_numbers(a: F64, b: F64, t: F64) -> F64 {
+  mixed = (1.0 - t) * a + t * b
+  if 0.0 <= t <= 1.0 or mixed.is_finite() { return mixed }
+
+  // A term can overflow where the sum wouldn't. No ease takes either weight as far as 4.
+  4.0 * ((1.0 - t) * (a / 4.0) + t * (b / 4.0))
 }
 
 pub fn dot<n>(a: Vector<n>, b: Vector<n>) -> F64 {

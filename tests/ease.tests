@@ -1,6 +1,6 @@
 import affine {
-  Blend, Ease, FractionOutOfRange, Keyframe, Matrix, Tolerance, Track, TrackError, Transform,
-  Vector,
+  Blend, Ease, FractionOutOfRange, Keyframe, Matrix, NotFinite, Tolerance, Track, TrackError,
+  Transform, Vector,
 }
 import math { pi }
 import random { Rng }
@@ -273,4 +273,16 @@ test "any two matrices are joined by any ease, at any tolerance" (
 fn track_with_room<n>(edit rng: Rng, entries: [[[Entry; n]; n]], tolerance: F64) -> Track<n> {
   matrices = entries.map(rows => product(diagonal([0.125; n]), samples.from_entries(rows)))
   Track(samples.blendable_keyframes(edit rng, matrices, tolerance), tolerance)
+}
+
+test "an ease plays huge keys, and only a frame that's too large is reported" {
+  (start, end) = (diagonal([1e308, 1e308]), diagonal([1.1e308, 1e308]))
+  keys = eased(Transform(start, start[0]), Transform(end, end[0]), Ease(10, -10))
+  frame = Track(keys).at(0.5)
+  expect is_near_matrix(frame.linear, diagonal([1.3e308, 1e308]), 1e294)
+  expect is_near(frame.shift, [1.3e308, 0], 1e294)
+
+  track = scaling<2>([1, 1], [1.7e308, 1.7e308], Ease(5, 0))
+  expect track.at(0.5) fails NotFinite {}
+  expect track.at(1) == track.keys[1].transform
 }
