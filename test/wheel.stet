@@ -1,6 +1,7 @@
-// Makes, reads and plays a wheel of 100,000 keys, in the plane and in space.
+// Makes, reads and plays a wheel of 100,000 keys, in the plane and in space, with and without
+// eases.
 
-import affine { Keyframe, Rotation, Track, Transform }
+import affine { Ease, Keyframe, Rotation, Track, Transform }
 import random
 
 const key_count = 100_000
@@ -10,16 +11,19 @@ const key_count = 100_000
 const time_limit = 30s
 
 fn main() {
-  roll<2>()
-  roll<3>()
+  for ease in [Ease(1, 1), Ease(10, -10)] {
+    roll<2>(ease)
+    roll<3>(ease)
+  }
 }
 
-fn roll<n>() {
+fn roll<n>(ease: Ease) {
   started = Clock.monotonic()
   track = Track(List.filled_by(key_count, i => {
     Keyframe {
       time: F64(i),
       transform: Transform(Rotation<n>.from_angle(F64(10 * i).to_radians()).matrix),
+      ease,
     }
   }))
 
@@ -28,17 +32,21 @@ fn roll<n>() {
     panic("the last angle is wrong")
   }
 
-  check_turn(track.at(50_000.5), 325)
+  check_turn(track.at(50_000.5), if ease == Ease(1, 1) { 325 } else { 350 })
 
   var rng = random.new(1)
   for _ in 0..1_000_000 {
     time = F64(key_count - 1) * rng.float()
-    check_turn(track.at(time), 10 * time)
+    check_turn(track.at(time), 10 * (time.floor() + progress(ease, time - time.floor())))
   }
 
   elapsed = Clock.monotonic() - started
-  Console.print("{n} dimensions: {elapsed}")
+  Console.print("{n} dimensions, ease ({ease.leaving}, {ease.reaching}): {elapsed}")
   if elapsed > time_limit { panic("the wheel is too slow") }
+}
+
+fn progress(ease: Ease, u: F64) -> F64 {
+  u * u * (3 - 2 * u) + u * (1 - u) * (ease.leaving * (1 - u) - ease.reaching * u)
 }
 
 fn check_turn<n>(frame: Transform<n>, degrees: F64) {
