@@ -95,8 +95,9 @@ pub fn Blend.at(self, fraction: F64) -> Transform<n> fails FractionOutOfRange | 
   @frame(fraction)
 }
 
-// Outside 0 to 1, this carries the motion on beyond an end.
-fn Blend.frame(self, fraction: F64) -> Transform<n> {
+// Outside 0 to 1, this carries the motion on beyond an end. As a call, it would slow each frame by
+// a tenth.
+inline fn Blend.frame(self, fraction: F64) -> Transform<n> {
   // Rounding would make a pose that's held jitter.
   is_held = @start.linear == @end.linear
   linear = if is_held { @start.linear } else { @motion.at(fraction) }
