@@ -17,7 +17,7 @@ Everything went through an outside caller, and was judged by separate arithmetic
 - Input: a track at `f32_tolerance`, with [[0.023474, -0.871211], [0.044147, 0.491545]] at time 0 and [[-0.046947, 1.742422], [-0.088295, -0.983091]] at time 1. That's a stretch of (0.05, 1) with a shear of 0.5, turned 62, and then the same shape doubled and turned 242.
 - Right answer: angles of 62 and 242, and a second quaternion of (0, 0, 0.857, -0.515). Rule 8 has all half turns go the same way round, and in curves a half turn is an increase with time. The data is within README.md's limits for `f32_tolerance` and for curves. The track itself takes this as a half turn, and is turned 152 at time 0.5.
 - What it did: angles of 61.9994 and -117.9999, and a second quaternion of (0, 0, -0.857, 0.515). So a tool that exports the curves spins the shape clockwise, while the track plays counterclockwise. Starting from 61 gives 61 and 241, so parts of one figure can spin opposite ways.
-- How often: 24 of the 360 whole-degree starts, and 136 with a stretch of (0.01, 1). Space is much the same. F64 keys, F32 keys and unsheared sprites were right. The angles given miss a half turn by 1.2e-5 radians, just over the tolerance, so the owner might instead accept this as a fourth limit of curves.
+- How often: 24 of the 360 whole-degree starts, and 136 with a stretch of (0.01, 1). Space is much the same, and there an unsheared stretch of (0.05, 0.05, 1) went backward from 20 starts. F64 and F32 keys were always right. The angles given miss a half turn by 1.2e-5 radians, just over the tolerance, so the owner might instead accept this as a fourth limit of curves.
 
 ### For the owner to decide
 These look deliberate, but could hurt a user. Limits that the owner has already settled are left out.
