@@ -114,9 +114,30 @@ test "a single blend still isn't carried past its end" {
   expect blend.at(1.125) fails FractionOutOfRange { .. }
 }
 
-test "a stretch carries on through a flat key" {
-  expect scaling<2>([1, 1], [0, 1], Ease(5, 0)).at(0.5).linear == diagonal([-0.125, 1.0])
-  expect scaling([0.0; 3], [1.0; 3], Ease(0, 5)).at(0.5).linear == diagonal([-0.125; 3])
+test "a button that winds up from nothing waits as a point, and then pops" {
+  (planar, spatial) =
+    (scaling([0.0; 2], [1.0; 2], Ease(0, 5)), scaling([0.0; 3], [1.0; 3], Ease(0, 5)))
+  expect planar.at(0.5).linear == diagonal([0.0; 2])
+  expect spatial.at(0.5).linear == diagonal([0.0; 3])
+  expect is_near_matrix(planar.at(0.8).linear, diagonal([0.256; 2]))
+  expect is_near_matrix(spatial.at(0.8).linear, diagonal([0.256; 3]))
+}
+
+test "a button that pops from nothing still overshoots" {
+  expect scaling([0.0; 2], [1.0; 2], Ease(5, 0)).at(0.5).linear == diagonal([1.125; 2])
+  expect scaling([0.0; 3], [1.0; 3], Ease(5, 0)).at(0.5).linear == diagonal([1.125; 3])
+}
+
+test "a pivot keeps to its path while the shape waits as a point" {
+  keys = eased(Transform(diagonal([0.0; 2])), Transform(diagonal([1.0; 2]), [8, 0]), Ease(0, 5))
+  expect Track(keys, pivot: [2, 0]).at(0.5) == Transform(diagonal([0.0; 2]), [-1.25, 0])
+}
+
+test "beside a flat key, one direction waits at zero while the others carry on" {
+  card = scaling<3>([1, 1, 0], [0.1, 1, 0], Ease(5, 0))
+  expect card.at(0.55).linear == diagonal([0.0, 1.0, 0.0])
+  expect scaling<2>([-1, 1], [0, 2], Ease(5, 0)).at(0.5).linear == diagonal([0.0, 2.125])
+  expect scaling<2>([1, 1], [0, 1], Ease(5, 0)).at(0.5).linear == diagonal([0.0, 1.0])
 }
 
 test "rounding doesn't carry a gentle ease through a flat key" {
