@@ -171,7 +171,7 @@ fn any_motion<n>(edit rng: Rng, stretches: [F64]) -> KnownMotion<n> {
 }
 
 fn KnownMotion.at(self, progress: F64) -> Matrix<n> {
-  // A direction that would collapse stops at 1e-5 of the keys' thinnest stretch.
+  // A direction that would collapse stops at 1e-5 of the keys' thinnest stretch, which may be 0.
   thinnest = min(@start_stretch.min() else 0.0, @end_stretch.min() else 0.0)
   var stretch = along(@start_stretch, @end_stretch, progress)
   for edit x in stretch { x = max(x, 1e-5 * thinnest) }
@@ -182,20 +182,39 @@ fn KnownMotion.at(self, progress: F64) -> Matrix<n> {
 
 test "the turn, the stretch and the pivot's path all follow the progress" (seed: u64) {
   var rng = random.new(seed)
-  expect_followed<2>(edit rng, [1, 1.1, 1.4])
-  expect_followed<3>(edit rng, [1, 1.1, 1.4])
+  expect_followed(edit rng, any_motion<2>(edit rng, [1, 1.1, 1.4]))
+  expect_followed(edit rng, any_motion<3>(edit rng, [1, 1.1, 1.4]))
 }
 
 test "all of the motion but a direction that would collapse still follows the progress" (
   seed: u64,
 ) {
   var rng = random.new(seed)
-  expect_followed<2>(edit rng, [0.05, 0.3, 1, 3])
-  expect_followed<3>(edit rng, [0.05, 0.3, 1, 3])
+  expect_followed(edit rng, any_motion<2>(edit rng, [0.05, 0.3, 1, 3]))
+  expect_followed(edit rng, any_motion<3>(edit rng, [0.05, 0.3, 1, 3]))
 }
 
-fn expect_followed<n>(edit rng: Rng, stretches: [F64]) {
-  motion = any_motion<n>(edit rng, stretches)
+test "beside a flat key, all of the motion but a direction that waits follows the progress" (
+  seed: u64,
+) {
+  var rng = random.new(seed)
+  for _ in 0..3 {
+    expect_followed(edit rng, any_flat_motion<2>(edit rng))
+    expect_followed(edit rng, any_flat_motion<3>(edit rng))
+  }
+}
+
+fn any_flat_motion<n>(edit rng: Rng) -> KnownMotion<n> {
+  var motion = any_motion<n>(edit rng, [0, 0, 0.05, 0.3, 1, 3])
+  lost = [motion.start_stretch, motion.end_stretch].map(stretch => stretch.count(x => x == 0.0))
+
+  // A point or a line in space can't show a turn, and two flat keys can't show a mirror.
+  if lost.any(count => count > 1) { motion.turn_angle = 0 }
+  if not lost.has(0) { motion.orientation = samples.rotation<n>(edit rng) }
+  motion
+}
+
+fn expect_followed<n>(edit rng: Rng, motion: KnownMotion<n>) {
   (ease, pivot) = (any_ease(edit rng), samples.vector_from<n>(edit rng, [0, 0, 0.3, -2]))
   start = Transform(motion.at(0), samples.vector<n>(edit rng))
   end = Transform(motion.at(1), samples.vector<n>(edit rng))
@@ -206,6 +225,10 @@ fn expect_followed<n>(edit rng: Rng, stretches: [F64]) {
     time = F64(step) / 20
     (frame, progress) = (track.at(time), plain.progress(ease.leaving, ease.reaching, time))
     expect is_near_matrix(frame.linear, motion.at(progress), 1e-11)
+    if motion.at(progress) == diagonal([0.0; n]) and not (-1e-9 < progress < 1 + 1e-9) {
+      expect frame.linear == diagonal([0.0; n])
+    }
+
     on_path = along(place(start, pivot), place(end, pivot), progress)
     expect is_near(place(frame, pivot), on_path, 1e-11)
   }
@@ -213,6 +236,79 @@ fn expect_followed<n>(edit rng: Rng, stretches: [F64]) {
 
 fn place<n>(transform: Transform<n>, point: Vector<n>) -> Vector<n> {
   plain.shifted_image(transform.linear, transform.shift, point)
+}
+
+test "any stored shape that winds up from nothing, or overshoots it, is exactly a point" (
+  seed: u64,
+) {
+  var rng = random.new(seed)
+  point = Transform(diagonal([0.0; 3]))
+  for (storage, tolerance) in samples.precisions {
+    stretches = samples.vector_from<3>(edit rng, [0, 0, -1, 0.5, 2])
+    shape = Transform(storage.matrix(samples.with_stretches(edit rng, stretches)))
+    time = 0.66 * rng.float()
+    expect Track(eased(point, shape, Ease(0, 5)), tolerance).at(time) == point
+    expect Track(eased(shape, point, Ease(5, 0)), tolerance).at(1 - time) == point
+  }
+}
+
+test "a cable that only counts as flat keeps its thickness and its roll beyond a key" {
+  rolled = product(turn_about<3>([1, 0, 0], each(0.0, 1.0, 3.0)), diagonal([1000, 0.004, 0.004]))
+  keys = eased(Transform(rolled), Transform(product(rolled, diagonal([0.5, 1, 1]))), Ease(0, 5))
+  frame = Track(keys, affine.f32_tolerance).at(0.5)
+  expect is_near_matrix(frame.linear, product(rolled, diagonal([1.0625, 1, 1])), 1e-12)
+}
+
+test "what's left of a lost direction neither jumps nor turns a shrinking shape inside out" (
+  seed: u64,
+) {
+  var rng = random.new(seed)
+  for tolerance in samples.tolerances {
+    expect_steady_beyond<2>(edit rng, tolerance)
+    expect_steady_beyond<3>(edit rng, tolerance)
+  }
+}
+
+// Plays a key that's only flat within the tolerance, and a solid one that may be nearly as thin.
+fn expect_steady_beyond<n>(edit rng: Rng, tolerance: Tolerance) {
+  var flat = diagonal([1.0; n]), solid = [pick(edit rng, [0.3, 3]); n]
+  first_lost = 1 + rng.below(n - 1)
+  for i in first_lost..n {
+    for j in first_lost..n { flat[i][j] = 0.48 * tolerance * (rng.float() - 0.5) }
+    solid[i] *= pick(edit rng, [0.6 * tolerance, 3 * tolerance, 1])
+  }
+
+  (before, after) = (samples.rotation<n>(edit rng), samples.rotation<n>(edit rng))
+  start = product(after, product(flat, before))
+  end = product(after, product(diagonal(solid), before))
+  track = Track(eased(Transform(start), Transform(end), Ease(-10, -10)), tolerance)
+
+  // The shape is at its smallest where its long direction reaches zero.
+  times = times_closing_in_on(1 / (1 - solid[0]))
+  for i in 1..times.size {
+    (last, frame) = (track.at(times[i - 1]).linear, track.at(times[i]).linear)
+    expect is_near_matrix(frame, last, 200 * (times[i] - times[i - 1]) + 3e-13)
+    expect not is_inside_out(frame, end, tolerance)
+  }
+}
+
+// Returns times that crowd toward each key, and toward where an ease of (-10, -10) has this
+// progress. That ease rises from -0.78 at time 0.25 to 1.78 at time 0.75.
+fn times_closing_in_on(progress: F64) -> List<F64> {
+  var times = List.filled_by(21, i => F64(i) / 20), early = 0.25, late = 0.75
+  for i in 1..50 {
+    middle = (early + late) / 2
+    times.extend([(0.5).powi(i), middle, 1 - (0.5).powi(i)])
+    if plain.progress(-10, -10, middle) < progress { early = middle } else { late = middle }
+  }
+
+  times.sorted()
+}
+
+// A frame that's flat has no handedness. One beside a key on the edge of flat has room to round.
+fn is_inside_out<n>(frame: Matrix<n>, key: Matrix<n>, tolerance: Tolerance) -> Bool {
+  exact.determinant_sign(frame) != exact.determinant_sign(key)
+    and exact.relative_stretches(frame)[n - 1] > 0.501 * tolerance
 }
 
 test "a stretch that would pass through zero is held open, and one that only nears it isn't" {
@@ -268,9 +364,12 @@ fn expect_joined<n>(track: Track<n>, from: Keyframe<n>, to: Keyframe<n>, fractio
     expect is_near(next.shift, frame.shift, 1e-11 * (1 + size))
   }
 
-  hand = start.handedness(track.tolerance)
-  if hand == :flat or end.handedness(track.tolerance) == :flat { return }
   frame = track.at(time)
+  solids = [start, end].filter(key => key.handedness(track.tolerance) != :flat)
+  expect solids.all(key => not is_inside_out(frame.linear, key.linear, track.tolerance))
+  if solids.size < 2 { return }
+
+  hand = start.handedness(track.tolerance)
   expect exact.determinant_sign(frame.linear) == exact.determinant_sign(start.linear)
   expect exact.relative_stretches(frame.linear)[n - 1] > 0.499 * track.tolerance
 
