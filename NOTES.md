@@ -1,7 +1,7 @@
 # Notes
 
 ## Open questions about the spec
-- **What should an ease do when it would carry a stretch through zero?** From the identity to a scale by (0.1, 1), an ease of (5, 0) asks for a scale by (-0.0125, 1) at time 0.5, which breaks rule 11. The rule is kept: that direction waits just short of flat, and the rest of the motion carries on. This changes as few frames as it can, but leaves the shape too thin to see. Should it stop sooner, or should such a track be refused?
+None.
 
 ## Rules that always hold
 1. Multiplying my factors gives my matrix back, within the tolerance, even if it's flat.
@@ -18,6 +18,7 @@
 12. A pivot that two neighboring keys put in the same place stays there between them, to within rounding.
 13. Each key's curve values multiply back to that key: its linear part within the tolerance, and its pivot's image to within rounding.
 14. After a key with no ease, or one of (1, 1), every frame up to the next key is exactly their blend, at the fraction of the time that has passed.
+15. No ease gives a frame the opposite handedness to either key around it.
 
 ## Other rules that a user would notice
 - A mirrored transform reflects the axis that leaves the smallest rotation. In a tie, x comes before y and y before z.
@@ -42,7 +43,8 @@
 - A track needs one or more keys, finite times that strictly increase, neighbors that can be blended, a finite pivot, and eases whose speeds are from -10 to 10, even on the last key. A refusal names the first key at fault, which for a pair is the later one.
 - Of a track's faults, having no keys is reported first, and then the pivot. At one key, a time that isn't finite comes first, then its order, then handedness, and then its ease.
 - Between two keys a track gives their blend, at the progress 3u² − 2u³ + a·u(1 − u)² − b·u²(1 − u), where u is the fraction of the time that has passed, and (a, b) is the earlier key's ease. It holds its first and last keys beyond them, and refuses a time that isn't finite.
-- At a progress under 0 or over 1, the turn, the stretch and the pivot's path carry on. If either key is flat, the stretch may pass through zero and reverse.
+- At a progress under 0 or over 1, the turn, the stretch and the pivot's path carry on. If either key is flat, a direction that would pass through zero waits there, and a shape that waits in every direction is exactly a point.
+- A key that's only flat within the tolerance has a little left of its lost directions, and that carries on like any other stretch. Any of it that's reversed or twisted fades out as soon as a direction waits, so that the shape doesn't jump.
 - If neither key is flat, a stretch that's carried on leaves no direction thinner than 1e-5 of the two keys' thinnest stretch, or thin enough to be flat at the track's tolerance. Only such a direction is held back, and the pivot keeps to its path.
 - An ease has no effect on a track's curves, and the last key's has none on any frame.
 - In a track's curves, a key has its own factors' stretch and shear. The rest follows its neighbor on the side toward the first key that isn't flat, or key 0 if all are. That key follows the identity, as if the identity came before it.

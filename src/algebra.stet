@@ -34,6 +34,11 @@ pub fn mix<n>(a: Vector<n>, b: Vector<n>, t: F64) -> Vector<n> {
   vector_by<n>(i => if a[i] == b[i] { a[i] } else { mix_numbers(a[i], b[i], t) })
 }
 
+pub fn mix_matrices<n>(take a: Matrix<n>, b: Matrix<n>, t: F64) -> Matrix<n> {
+  for i in 0..n { a[i] = mix(a[i], b[i], t) }
+  a
+}
+
 fn mix_numbers(a: F64, b: F64, t: F64) -> F64 {
   mixed = (1.0 - t) * a + t * b
   if 0.0 <= t <= 1.0 or mixed.is_finite() { return mixed }

@@ -38,7 +38,7 @@ type Motion<n> {
   start_orientation: Matrix<n>,
   turn_axis: Vector<3>,
   turn_angle: F64,
-  // How thin a direction may get beyond the ends. There's no limit if either of them is flat.
+  // How thin a direction may get beyond the ends. It's none if either of them is flat.
   least_stretch: F64?,
 } where 2 <= n <= 3
 
@@ -123,7 +123,7 @@ fn Motion.undoing_turn(self, linear: Matrix<n>, fraction: F64) -> Matrix<n> {
 }
 
 // Near underflow, rounding can take up to nine times `smallest_positive` off a frame's thinnest
-// stretch, and so collapse it. Adding this makes up for that, and changes no number over 1e-306.
+// stretch, and so reverse it. Adding this makes up for that, and changes no number over 1e-306.
 const underflow_margin = 10 * smallest_positive
 
 fn motion_between<n>(start: Analysis<n>, end: Analysis<n>, tolerance: Tolerance) -> Motion<n> {
@@ -134,6 +134,9 @@ fn motion_between<n>(start: Analysis<n>, end: Analysis<n>, tolerance: Tolerance)
   var least_stretch: F64? = none
   if not start.is_flat() and not end.is_flat() {
     least_stretch = min(start.least_stretch(), end.least_stretch())
+  }
+
+  if not start.is_flat() or not end.is_flat() {
     for i in 0..n {
       start_stretch[i][i] += underflow_margin
       end_stretch[i][i] += underflow_margin
@@ -209,10 +212,7 @@ fn Motion.orientation_at(self, fraction: F64) -> Matrix<n> {
 }
 
 fn Motion.stretch_at(self, fraction: F64) -> Matrix<n> {
-  var stretch = @start_stretch
-  for i in 0..n {
-    stretch[i] = algebra.mix(stretch[i], @end_stretch[i], fraction)
-  }
-
-  stretch
+  algebra.mix_matrices(@start_stretch, @end_stretch, fraction)
 }
+
+fn Motion.has_flat_end(self) -> Bool { @least_stretch is none }

@@ -269,26 +269,26 @@ test "what's left of a lost direction neither jumps nor turns a shrinking shape 
   }
 }
 
-// Plays a key that's only flat within the tolerance, and a solid one that may be nearly as thin.
+// Plays a key that's only flat within the tolerance, and one that may be as thin.
 fn expect_steady_beyond<n>(edit rng: Rng, tolerance: Tolerance) {
-  var flat = diagonal([1.0; n]), solid = [pick(edit rng, [0.3, 3]); n]
+  var flat = diagonal([1.0; n]), other = [pick(edit rng, [0.3, 3]); n]
   first_lost = 1 + rng.below(n - 1)
   for i in first_lost..n {
     for j in first_lost..n { flat[i][j] = 0.48 * tolerance * (rng.float() - 0.5) }
-    solid[i] *= pick(edit rng, [0.6 * tolerance, 3 * tolerance, 1])
+    other[i] *= pick(edit rng, [0, 0.6 * tolerance, 3 * tolerance, 1])
   }
 
   (before, after) = (samples.rotation<n>(edit rng), samples.rotation<n>(edit rng))
   start = product(after, product(flat, before))
-  end = product(after, product(diagonal(solid), before))
+  end = product(after, product(diagonal(other), before))
   track = Track(eased(Transform(start), Transform(end), Ease(-10, -10)), tolerance)
 
   // The shape is at its smallest where its long direction reaches zero.
-  times = times_closing_in_on(1 / (1 - solid[0]))
+  times = times_closing_in_on(1 / (1 - other[0]))
   for i in 1..times.size {
     (last, frame) = (track.at(times[i - 1]).linear, track.at(times[i]).linear)
     expect is_near_matrix(frame, last, 200 * (times[i] - times[i - 1]) + 3e-13)
-    expect not is_inside_out(frame, end, tolerance)
+    expect other.has(0.0) or not is_inside_out(frame, end, tolerance)
   }
 }
 
@@ -303,6 +303,15 @@ fn times_closing_in_on(progress: F64) -> List<F64> {
   }
 
   times.sorted()
+}
+
+test "rounding doesn't turn a frame inside out beside a flat key near underflow" {
+  solid = product(diagonal([5e-324; 3]), [[-1, -1, 1], [-1, 1, 1], [0, 0, -1]])
+  flat = product(diagonal([5e-324; 3]), [[-3, 2, -1], [5, -3, 2], [-8, 5, -3]])
+  track = Track(eased(Transform(solid), Transform(flat), each(Ease(1, 1), Ease(-10, -10))))
+  for step in 0..=100 {
+    expect not is_inside_out(track.at(F64(step) / 100).linear, solid, track.tolerance)
+  }
 }
 
 // A frame that's flat has no handedness. One beside a key on the edge of flat has room to round.
