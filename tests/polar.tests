@@ -1,4 +1,4 @@
-import affine { Axis, Matrix, NotFinite, Tolerance, Transform }
+import affine { Axis, Matrix, NotFinite, Tolerance, Transform, default_tolerance, f32_tolerance }
 import math { pi }
 import random
 import ./plain { diagonal, image, is_near_matrix }
@@ -28,6 +28,18 @@ test "when the axes tie, x is reflected" {
 test "y is reflected when it ties with z, though x ties with y" {
   expect Transform([[2.8e-12, 1, 0], [0, 1.4e-12, -1], [1, 0, 0]]).polar().reflection == :y
   expect Transform([[1.002e-12, 1, 0], [0, 4e-15, -1], [1, 0, 0]]).factors().reflection == :y
+}
+
+test "F32 noise settles a tie between reflections only at a finer tolerance" {
+  (tolerance, axis, angle) =
+    each((f32_tolerance, Axis.x, pi / 2), (default_tolerance, Axis.y, -pi / 2))
+  tile = Transform([[4.37e-8, -1], [-1, -4.37e-8]])
+  (factors, polar) = (tile.factors(tolerance), tile.polar(tolerance))
+  expect factors.reflection == axis and factors.rotation.angle().is_near(angle, 1e-7)
+  expect polar.reflection == axis and polar.rotation.angle().is_near(angle, 1e-7)
+
+  key = affine.Track(samples.keyframes([tile.linear]), tolerance).curves()[0]
+  expect key.reflection == axis and key.angles[0].is_near(angle, 1e-7)
 }
 
 test "a flat transform gets the smallest rotation, and no reflection" {
