@@ -58,13 +58,7 @@ test "noise doesn't hide gimbal lock, even in a sheet or a needle" (seed: u64) {
   ]
   for (scale, error) in cases {
     var poses = past_both_locks.map(y => product(turned([20, y, 30]), diagonal(scale)))
-    for edit pose in poses {
-      for edit row in pose {
-        for edit x in row {
-          x += 5e-7 * samples.pick(edit rng, [-1, 1, 2 * rng.float() - 1])
-        }
-      }
-    }
+    for edit pose in poses { pose = samples.with_noise(edit rng, pose) }
 
     track = Track(keyframes(poses), affine.f32_tolerance)
     expect_angles(track, past_both_locks.flat_map(y => [20, y, 30]), error)

@@ -104,8 +104,8 @@ fn expect_neighbors_followed<n>(track: Track<n>) {
     )
     match hands[i] {
       :unmirrored => expect key.reflection is none
-      :mirrored if neighbor.reflection is none =>
-        expect key.reflection is some(axis) and not plain.has_better_reflection(turn, Int(axis))
+      :mirrored if neighbor.reflection is none => expect key.reflection is some(axis)
+        and plain.is_best_reflection(turn, Int(axis), track.tolerance)
       :mirrored | :flat => expect key.reflection == neighbor.reflection
     }
 

@@ -120,7 +120,7 @@ fn expect_factored<n>(matrix: Matrix<n>, tolerance: Tolerance) {
   expect restored.shift == transform.shift
   expect plain.is_restored(multiplied(factors), restored.linear, 1e-14)
   if factors.reflection is some(axis) {
-    expect not plain.has_better_reflection(factors.rotation.matrix, Int(axis))
+    expect plain.is_best_reflection(factors.rotation.matrix, Int(axis), tolerance)
   }
 }
 

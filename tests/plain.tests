@@ -185,15 +185,27 @@ pub fn is_rotation<n>(matrix: [[F64; n]; n]) -> Bool {
   are_orthonormal(matrix) and determinant(matrix) > 0.0
 }
 
-// Whether reflecting another axis would have left a smaller rotation, or an earlier axis as small.
-pub fn has_better_reflection<n>(rotation: [[F64; n]; n], axis: Int) -> Bool {
-  for other in 0..n {
-    rival = product(rotation, product(reflection<n>(axis), reflection<n>(other)))
-    gain = diagonal_sum(rival) - diagonal_sum(rotation)
-    if gain > 1e-11 or (other < axis and gain > -1e-14) { return true }
+// A rotation's angle, from 0 to pi. Its skew part holds the sine, and its trace the cosine.
+pub fn angle<n>(rotation: [[F64; n]; n]) -> F64 {
+  var twice_sine = 0.0
+  for i in 0..n {
+    for j in 0..i {
+      twice_sine = twice_sine.hypot(rotation[i][j] - rotation[j][i])
+    }
   }
 
-  false
+  twice_sine.atan2(diagonal_sum(rotation) - F64(n - 2))
+}
+
+// Whether this is the first axis whose reflection leaves a rotation within the tolerance of the
+// smallest. One that's right at that edge may be rounded to either side.
+pub fn is_best_reflection<n>(rotation: [[F64; n]; n], axis: Int, tolerance: F64) -> Bool {
+  angles = List.filled_by(n, other => {
+    angle(product(rotation, product(reflection<n>(axis), reflection<n>(other))))
+  })
+
+  edge = (angles.min() else panic("there's an axis")) + tolerance
+  angles[axis] <= edge + 1e-14 and angles[..axis].all(earlier => earlier > edge - 1e-14)
 }
 
 // Squaring the matrix's Gram matrix again and again leaves only its most stretched direction.

@@ -26,8 +26,13 @@ test "when the axes tie, x is reflected" {
 }
 
 test "y is reflected when it ties with z, though x ties with y" {
-  expect Transform([[2.8e-12, 1, 0], [0, 1.4e-12, -1], [1, 0, 0]]).polar().reflection == :y
-  expect Transform([[1.002e-12, 1, 0], [0, 4e-15, -1], [1, 0, 0]]).factors().reflection == :y
+  // Each axis leaves a turn of about 120 degrees, and 0.8 of the tolerance more than the next.
+  tolerance = each(samples.tolerances)
+  step = 0.8 * tolerance * (2 * pi / 3).sin()
+  nudge = plain.turn_about<3>([0, 2, 1], step * (5.0).sqrt())
+  transform = Transform(plain.product(nudge, [[0, 1, 0], [0, 0, -1], [1, 0, 0]]))
+  expect transform.polar(tolerance).reflection == :y
+  expect transform.factors(tolerance).reflection == :y
 }
 
 test "F32 noise settles a tie between reflections only at a finer tolerance" {
@@ -113,7 +118,7 @@ fn expect_polar<n>(matrix: Matrix<n>, tolerance: Tolerance) {
     if polar.flattening is none { 1e-14 } else { tolerance },
   )
   if polar.reflection is some(axis) {
-    expect not plain.has_better_reflection(polar.rotation.matrix, Int(axis))
+    expect plain.is_best_reflection(polar.rotation.matrix, Int(axis), tolerance)
   }
 }
 

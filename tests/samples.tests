@@ -53,6 +53,15 @@ pub fn Storage.matrix<n>(self, take rows: [[F64; n]; n]) -> [[F64; n]; n] {
   rows
 }
 
+// Moves each entry by as much as writing it to six places could.
+pub fn with_noise<n>(edit rng: Rng, take rows: [[F64; n]; n]) -> [[F64; n]; n] {
+  for edit row in rows {
+    for edit x in row { x += 5e-7 * pick(edit rng, [-1, 1, 2 * rng.float() - 1]) }
+  }
+
+  rows
+}
+
 pub fn pick(edit rng: Rng, choices: [F64]) -> F64 { choices[rng.below(choices.size)] }
 
 pub fn vector<n>(edit rng: Rng) -> [F64; n] {

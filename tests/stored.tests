@@ -1,6 +1,7 @@
 // Matrices that have lost digits in a file, down to the limits that README.md gives.
 
-import affine { Class, Handedness, Matrix, Transform, f32_tolerance }
+import affine { Class, Handedness, Matrix, Track, Transform, f32_tolerance }
+import math { pi }
 import random { Rng }
 import ./plain { diagonal, image, is_near, is_near_matrix, product }
 import ./samples { Storage }
@@ -132,6 +133,26 @@ test "the polar factors that a stored matrix was built from come back" (seed: u6
     expect is_near_matrix(polar.rotation.matrix, rotation, 10 * storage.noise)
     expect is_near_matrix(polar.stretch, stretch, 10 * storage.noise) and polar.reflection is none
   }
+}
+
+test "a tile in any quarter-turned pose reflects the same axis, however it's stored" (seed: u64) {
+  var rng = random.new(seed)
+  for _ in 0..5 {
+    expect_same_reflection<2>(edit rng)
+    expect_same_reflection<3>(edit rng)
+  }
+}
+
+fn expect_same_reflection<n>(edit rng: Rng) {
+  angles = samples.vector_from<n * (n - 1) / 2>(edit rng, [0, pi / 2, pi, -pi / 2])
+  shape = product(plain.reflection<n>(0), diagonal(samples.vector_from<n>(edit rng, [0.5, 1, 2])))
+  pose = product(plain.turn_by_angles<n>(angles), shape)
+  expected = Transform(pose).polar().reflection
+
+  noisy = Transform(samples.with_noise(edit rng, pose))
+  expect noisy.factors(f32_tolerance).reflection == expected
+  expect noisy.polar(f32_tolerance).reflection == expected
+  expect Track(samples.keyframes([noisy.linear]), f32_tolerance).curves()[0].reflection == expected
 }
 
 test "a stretch of 100 that's stored as F32 still has its fixed plane" (seed: u64) {
