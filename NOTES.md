@@ -21,7 +21,7 @@ None.
 15. No ease gives a frame the opposite handedness to either key around it.
 
 ## Other rules that a user would notice
-- A mirrored transform reflects the axis that leaves the smallest rotation. In a tie, x comes before y and y before z.
+- A mirrored transform reflects the axis that leaves the smallest rotation. One whose rotation's angle is within the tolerance, in radians, of the smallest ties with it, and then x comes before y and y before z. Curves break their reflections' ties in the same way.
 - A flat transform's factors have no reflection, and the smallest rotation that fits its stretches and shears.
 - In `factors`, the axis that gets a stretch of zero is one whose column depends on the columns before it.
 - A thin axis may lose a shear that noise could explain, and its column need only be restored within the tolerance.

@@ -125,7 +125,7 @@ fn Track.follow(self, key: Keyframe<n>, neighbor: CurveKey<n>, order: Order) -> 
   position = key.transform.apply(@pivot)
   if not algebra.is_finite(position) { fail NotFinite {} }
 
-  factors = key.transform.factors(@tolerance).oriented_like(neighbor)
+  factors = key.transform.factors(@tolerance).oriented_like(neighbor, @tolerance)
   unedited = key.transform.euler_form(factors, neighbor.angles, order, @tolerance)
   CurveKey {
     time: key.time,
@@ -142,7 +142,7 @@ fn Track.follow(self, key: Keyframe<n>, neighbor: CurveKey<n>, order: Order) -> 
 }
 
 // Returns factors with the same product, whose reflection and rotation follow the neighbor's.
-fn Factors.oriented_like(take self, neighbor: CurveKey<n>) -> Factors<n> {
+fn Factors.oriented_like(take self, neighbor: CurveKey<n>, tolerance: Tolerance) -> Factors<n> {
   var orientation = reflect(@rotation.matrix, @reflection)
   if @flattening is not none {
     @reflection = neighbor.reflection
@@ -150,7 +150,7 @@ fn Factors.oriented_like(take self, neighbor: CurveKey<n>) -> Factors<n> {
       turn_lost_axes(orientation, @stretch, reflect(neighbor.rotation.matrix, @reflection))
   } else if @reflection is not none {
     relative = algebra.multiply(algebra.transpose(neighbor.rotation.matrix), orientation)
-    @reflection = neighbor.reflection else most_reversed_axis(relative)
+    @reflection = neighbor.reflection else best_reflection(relative, tolerance)
   }
 
   @rotation = rotations.from_matrix(reflect(orientation, @reflection))

@@ -56,7 +56,8 @@ pub fn Transform.factors(self, tolerance: Tolerance = default_tolerance) -> Fact
   var shear = [0.0; n * (n - 1) / 2]
   if unsheared is none { shear = analysis.shear(turned_scale.orientation, stretch) }
 
-  (rotation, reflection) = split_reflection(turned_scale.orientation, analysis.handedness())
+  (rotation, reflection) =
+    split_reflection(turned_scale.orientation, analysis.handedness(), tolerance)
   Factors { shift: @shift, rotation, reflection, stretch, shear, flattening: analysis.flattening() }
 }
 

@@ -28,7 +28,7 @@ pub fn Transform.polar(self, tolerance: Tolerance = default_tolerance) -> Polar<
 
   analysis = @analyze(tolerance)
   orientation = analysis.orientation(algebra.identity<n>())
-  (rotation, reflection) = split_reflection(orientation, analysis.handedness())
+  (rotation, reflection) = split_reflection(orientation, analysis.handedness(), tolerance)
   Polar {
     shift: @shift,
     rotation,
@@ -84,20 +84,30 @@ fn Analysis.symmetric_stretch(self) -> Matrix<n> {
   matrix_by<n>((i, j) => sum[min(i, j)][max(i, j)])
 }
 
-fn split_reflection<n>(orientation: Matrix<n>, handedness: Handedness) -> (Rotation<n>, Axis?) {
+fn split_reflection<n>(
+  orientation: Matrix<n>,
+  handedness: Handedness,
+  tolerance: Tolerance,
+) -> (Rotation<n>, Axis?) {
   require 2 <= n <= 3
 
   if handedness != :mirrored { return (rotations.from_matrix(orientation), none) }
-  axis = most_reversed_axis(orientation)
+  axis = best_reflection(orientation, tolerance)
   (rotations.from_matrix(reflect(orientation, axis)), axis)
 }
 
-// Any axis can carry an orthogonal matrix's reflection. The one that it reverses most leaves the
-// smallest rotation, so that a plain flip of y comes back as just that.
-fn most_reversed_axis<n>(orientation: Matrix<n>) -> Axis {
+// Any axis can carry an orthogonal matrix's reflection. This is the one that leaves the smallest
+// rotation, so that a plain flip of y comes back as just that. Those within the tolerance of it
+// tie, and the first wins.
+fn best_reflection<n>(orientation: Matrix<n>, tolerance: Tolerance) -> Axis {
   require 2 <= n <= 3
 
-  Axis.all[algebra.best_axis(vector_by<n>(i => -orientation[i][i]))]
+  angles = vector_by<n>(i => rotations.from_matrix(reflect(orientation, Axis.all[i])).angle().abs())
+  for i in 0..n - 1 {
+    if angles.all(other => angles[i] <= other + tolerance) { return Axis.all[i] }
+  }
+
+  Axis.all[n - 1]
 }
 
 // Returns the map that reflects first, and then applies the matrix. The plane lies at z = 0, so
