@@ -4,7 +4,7 @@
 None.
 
 ## Rules that always hold
-1. Multiplying my factors gives my matrix back, within the tolerance, even if it's flat.
+1. Multiplying my factors gives my matrix back, within the tolerance, even if it's flat, and even if I take the rotation as Euler angles.
 2. A blend gives me exactly my first transform at 0, and exactly my second at 1, and leaves and reaches them without a jump.
 3. Equal matrices give me identical factors, even when several answers exist.
 4. A blend is refused when one end is mirrored and the other is unmirrored, and at no other time.
@@ -22,6 +22,7 @@ None.
 
 ## Other rules that a user would notice
 - A mirrored transform reflects the axis that leaves the smallest rotation. One whose rotation's angle is within the tolerance, in radians, of the smallest ties with it, and then x comes before y and y before z. Curves break their reflections' ties in the same way.
+- In both kinds of factors, a rotation at gimbal lock has Euler angles whose z is 0. Lock is judged as it is for a key, below, with those factors. The rotation's matrix and its other forms aren't moved to fit, and two rotations are equal if their matrices are.
 - A flat transform's factors have no reflection, and the smallest rotation that fits its stretches and shears.
 - In `factors`, the axis that gets a stretch of zero is one whose column depends on the columns before it.
 - A thin axis may lose a shear that noise could explain, and its column need only be restored within the tolerance.

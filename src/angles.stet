@@ -1,4 +1,4 @@
-// Chooses a key's angles, among the many that give its rotation.
+// Chooses the angles of a key or of a transform's factors, among the many that give its rotation.
 
 part of affine
 
@@ -26,46 +26,71 @@ fn Transform.euler_form(
   order: Order,
   tolerance: Tolerance,
 ) -> EulerForm<n> {
-  if n == 3 and @at_gimbal_lock(factors, neighbor[2], tolerance) is some(locked) {
-    return EulerForm { ..locked, angles: wind_toward<n>(locked.angles, neighbor, order, tolerance) }
+  rotation = factors.rotation
+  if n == 3 {
+    at_lock = @at_gimbal_lock(rotation, neighbor[2], tolerance, other => {
+      Factors { ..factors, rotation: other }.compose()
+    })
+
+    if at_lock is some(locked) {
+      return EulerForm {
+        ..locked,
+        angles: wind_toward<n>(locked.angles, neighbor, order, tolerance),
+      }
+    }
   }
 
-  rotation = factors.rotation
   EulerForm { angles: nearest_angles(rotation, neighbor, order, tolerance), rotation }
+}
+
+// Returns the same rotation, whose Euler angles have a z of 0 if the transform is at gimbal lock.
+fn Transform.settle_gimbal_lock(
+  self,
+  rotation: Rotation<n>,
+  tolerance: Tolerance,
+  compose_with: fn(Rotation<n>) -> Transform<n> fails NotFinite,
+) -> Rotation<n> {
+  if n == 2 { return rotation }
+  locked = @at_gimbal_lock(rotation, 0.0, tolerance, compose_with) else return rotation
+
+  // A y that's past a quarter turn is out of range, and the lock itself restores the transform too.
+  y = locked.angles[1].clamp(-pi / 2.0, pi / 2.0)
+  rotations.locked(rotation, [locked.angles[0], y, 0.0])
 }
 
 // Returns angles with this z, if the transform is within the tolerance of gimbal lock. That's
 // judged on the matrix and not on the y angle, since noise turns a needle much further than a ball.
+// `compose_with` multiplies the transform's factors together, with another rotation for this one.
 fn Transform.at_gimbal_lock(
   self,
-  factors: Factors<n>,
+  rotation: Rotation<n>,
   z: F64,
   tolerance: Tolerance,
+  compose_with: fn(Rotation<n>) -> Transform<n> fails NotFinite,
 ) -> EulerForm<n>? {
   require n == 3
 
-  [x, y, _] = rotations.euler_angles_with_z(factors.rotation, z)
-
   // A line could be spun into lock from any distance without moving, but that isn't noise.
-  cos_y = factors.rotation.matrix[0][0].hypot(factors.rotation.matrix[1][0])
+  cos_y = rotation.matrix[0][0].hypot(rotation.matrix[1][0])
   if cos_y > tolerance.sqrt() { return none }
 
-  exact_lock = try @restoring_form(factors, [x, (pi / 2.0).copysign(y), z], tolerance)
-  @restoring_form(factors, [x, y, z], tolerance) else exact_lock
+  [x, y, _] = rotations.euler_angles_with_z(rotation, z)
+  exact_lock = try @restoring_form([x, (pi / 2.0).copysign(y), z], tolerance, compose_with)
+  @restoring_form([x, y, z], tolerance, compose_with) else exact_lock
 }
 
 // Returns none unless the factors still restore the transform, once they're given these angles.
 fn Transform.restoring_form(
   self,
-  factors: Factors<n>,
   euler_angles: Vector<3>,
   tolerance: Tolerance,
+  compose_with: fn(Rotation<n>) -> Transform<n> fails NotFinite,
 ) -> EulerForm<n>? {
   require n == 3
 
   angles = vector_by<n * (n - 1) / 2>(i => euler_angles[i])
   rotation = rotation_by<n>(angles)
-  restored = Factors { ..factors, rotation }.compose() catch _ { return none }
+  restored = compose_with(rotation) catch _ { return none }
   error = algebra.largest_entry(matrix_by<n>((i, j) => restored.linear[i][j] - @linear[i][j]))
 
   analysis = @analyze(tolerance)

@@ -58,7 +58,13 @@ pub fn Transform.factors(self, tolerance: Tolerance = default_tolerance) -> Fact
 
   (rotation, reflection) =
     split_reflection(turned_scale.orientation, analysis.handedness(), tolerance)
-  Factors { shift: @shift, rotation, reflection, stretch, shear, flattening: analysis.flattening() }
+  found = Factors { shift: @shift, rotation, reflection, stretch, shear }
+  settled = @settle_gimbal_lock(
+    rotation,
+    tolerance,
+    other => Factors { ..found, rotation: other }.compose(),
+  )
+  Factors { ..found, rotation: settled, flattening: analysis.flattening() }
 }
 
 // Gives each axis the part of its column that's at right angles to the columns before it.

@@ -29,13 +29,10 @@ pub fn Transform.polar(self, tolerance: Tolerance = default_tolerance) -> Polar<
   analysis = @analyze(tolerance)
   orientation = analysis.orientation(algebra.identity<n>())
   (rotation, reflection) = split_reflection(orientation, analysis.handedness(), tolerance)
-  Polar {
-    shift: @shift,
-    rotation,
-    reflection,
-    stretch: analysis.symmetric_stretch(),
-    flattening: analysis.flattening(),
-  }
+  found = Polar { shift: @shift, rotation, reflection, stretch: analysis.symmetric_stretch() }
+  settled =
+    @settle_gimbal_lock(rotation, tolerance, other => Polar { ..found, rotation: other }.compose())
+  Polar { ..found, rotation: settled, flattening: analysis.flattening() }
 }
 
 spec fn is_symmetric<n>(matrix: Matrix<n>) -> Bool {

@@ -4,7 +4,16 @@
 import ./algebra { Matrix, Vector, matrix_by, vector_by, without_negative_zero }
 
 // The matrix is what's stored, so that a quarter turn that was found in a transform stays exact.
-pub type Rotation<n> { pub readonly matrix: Matrix<n> } where 2 <= n <= 3
+pub type Rotation<n> {
+  pub readonly matrix: Matrix<n>,
+  // The Euler angles of one that was found at gimbal lock. The matrix alone can't show how much of
+  // it is noise.
+  locked_angles: Vector<3>? = none,
+} where 2 <= n <= 3
+
+pub Rotation<n> is Equal {
+  fn equals(self, other: Rotation<n>) -> Bool { @matrix == other.matrix }
+}
 
 pub data NotARotation {}
 
@@ -24,6 +33,11 @@ pub fn from_matrix<n>(matrix: Matrix<n>) -> Rotation<n> {
   require 2 <= n <= 3
 
   Rotation { matrix: matrix_by<n>((i, j) => without_negative_zero(matrix[i][j])) }
+}
+
+// This trusts that the angles give the rotation, apart from noise.
+pub fn locked<n>(rotation: Rotation<n>, angles: Vector<3>) -> Rotation<n> {
+  Rotation { ..rotation, locked_angles: vector_by<3>(i => without_negative_zero(angles[i])) }
 }
 
 // Returns the matrix that turns about a unit axis, by Rodrigues' formula.
@@ -89,8 +103,10 @@ pub fn Rotation.axis(self) -> Vector<3> {
 }
 
 // Returns the angles that `from_euler_angles` takes, with y from -pi/2 to pi/2. At either end of
-// that range, x and z turn about the same line (gimbal lock), and z is given as 0.
+// that range, x and z turn about the same line (gimbal lock), and z is given as 0. For a rotation
+// from `factors` or `polar`, that's judged at their tolerance.
 pub fn Rotation.euler_angles(self) -> Vector<3> {
+  if @locked_angles is some(angles) { return angles }
   m = @matrix_in_space()
   cos_y = m[0][0].hypot(m[1][0])
   z = if cos_y < 1e-14 { 0.0 } else { m[1][0].atan2(m[0][0]) }
