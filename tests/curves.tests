@@ -98,12 +98,15 @@ fn expect_neighbors_followed<n>(track: Track<n>) {
   identity = Track(keyframes([diagonal([1.0; n])])).curves()[0]
   for i, key in curves {
     neighbor = if i == leader { identity } else { curves[i + (leader - i).sign()] }
-    turn = product(
-      transpose(turn_by_quaternion<n>(neighbor.quaternion)),
-      turn_by_quaternion<n>(key.quaternion),
-    )
+    turn = turn_between(neighbor, key)
     match hands[i] {
       :unmirrored => expect key.reflection is none
+      // The first unmirrored key settles the reflection that a track starts with.
+      :mirrored if i == leader and hands.find(:unmirrored) is some(unflipped) => {
+        turn_back = turn_between(curves[unflipped], curves[unflipped - 1])
+        expect key.reflection is some(axis)
+          and plain.is_best_reflection(turn_back, Int(axis), track.tolerance)
+      }
       :mirrored if neighbor.reflection is none => expect key.reflection is some(axis)
         and plain.is_best_reflection(turn, Int(axis), track.tolerance)
       :mirrored | :flat => expect key.reflection == neighbor.reflection
@@ -123,6 +126,10 @@ fn expect_neighbors_followed<n>(track: Track<n>) {
       goes_the_right_way(earlier.quaternion, later.quaternion, track.tolerance + rounding)
     })
   }
+}
+
+fn turn_between<n>(from: CurveKey<n>, to: CurveKey<n>) -> Matrix<n> {
+  product(transpose(turn_by_quaternion<n>(from.quaternion)), turn_by_quaternion<n>(to.quaternion))
 }
 
 fn goes_the_right_way(earlier: Vector<4>, later: Vector<4>, tolerance: F64) -> Bool {

@@ -1,8 +1,9 @@
 // The curves of shapes that flip, by way of a flat key.
 
-import affine { Axis, Track, Vector }
+import affine { Axis, Tolerance, Track, Vector }
+import random { Rng }
 import ./plain { diagonal, is_near, product, turn_about, turned_scale }
-import ./samples { keyframes }
+import ./samples { Storage, keyframes, pick }
 
 test "a sprite that starts flipped, and only unflips, doesn't turn" {
   scales: List<Vector<2>> = [[-1, 1], [0, 1], [1, 1]]
@@ -23,4 +24,39 @@ test "a solid that starts flipped in z, and only unflips, doesn't turn" {
   curves = Track(keyframes(poses)).curves()
   expect curves.map(key => key.reflection) == [some(Axis.z), some(Axis.z), none]
   expect curves.all(key => is_near(key.angles, [angle, 0, 0]))
+}
+
+test "a shape that only flips along one of its own axes gets no turn, however it starts" (
+  seed: u64,
+) {
+  var rng = random.new(seed)
+  for (storage, tolerance) in samples.precisions {
+    expect_no_turn<2>(edit rng, storage, tolerance)
+    expect_no_turn<3>(edit rng, storage, tolerance)
+  }
+}
+
+fn expect_no_turn<n>(edit rng: Rng, storage: Storage, tolerance: Tolerance) {
+  (turn, axis) = (samples.rotation<n>(edit rng), rng.below(n))
+  shear = samples.vector_from<n * (n - 1) / 2>(edit rng, [0, 0, 0.5])
+  poses = List.filled_by(8, _ => {
+    var stretch = samples.vector_from<n>(edit rng, [1, 2])
+    stretch[axis] *= pick(edit rng, [-1, 0, 1])
+    storage.matrix(product(turn, plain.stretched_shear(stretch, shear)))
+  })
+
+  curves = Track(samples.blendable_keyframes(edit rng, poses, tolerance), tolerance).curves()
+  for key in curves {
+    expect is_near(key.quaternion, curves[0].quaternion, 100 * storage.noise)
+
+    // Just off gimbal lock, noise moves x and z much further than it turns the shape.
+    expect is_near(key.angles, curves[0].angles, 0.01)
+  }
+}
+
+test "a tie between the turns into the first unmirrored key goes to the first axis" {
+  // Reflecting x leaves this turn, and y the rest of a half turn. The tolerance is 0.00057 degrees.
+  (turn, axis) = each((90.0, Axis.x), (90.0002, Axis.x), (-90.0002, Axis.x), (90.0004, Axis.y))
+  poses = [turned_scale([-1, 1], 130), diagonal([0.0; 2]), turned_scale([1, 1], 130 + turn)]
+  expect Track(keyframes(poses), affine.f32_tolerance).curves()[0].reflection == axis
 }
