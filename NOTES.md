@@ -1,7 +1,7 @@
 # Notes
 
 ## Open questions about the spec
-None.
+- **Should a shape that's flat at every key be able to flip?** A card with no depth that's scaled by (-1, 1, 0), (0, 1, 0) and (1, 1, 0) only flips in x, but its curves make a half turn about y. Rule 16 could be read to forbid that. But a flat key isn't mirrored, and takes its neighbor's reflection or lack of one, so that's kept. Any depth over the tolerance avoids it.
 
 ## Rules that always hold
 1. Multiplying my factors gives my matrix back, within the tolerance, even if it's flat, and even if I take the rotation as Euler angles.
@@ -19,6 +19,7 @@ None.
 13. Each key's curve values multiply back to that key: its linear part within the tolerance, and its pivot's image to within rounding.
 14. After a key with no ease, or one of (1, 1), every frame up to the next key is exactly their blend, at the fraction of the time that has passed.
 15. No ease gives a frame the opposite handedness to either key around it.
+16. A shape that only flips along one of its own axes gets no turn in its curves, even if it starts flipped.
 
 ## Other rules that a user would notice
 - A mirrored transform reflects the axis that leaves the smallest rotation. One whose rotation's angle is within the tolerance, in radians, of the smallest ties with it, and then x comes before y and y before z. Curves break their reflections' ties in the same way.
@@ -49,7 +50,8 @@ None.
 - If neither key is flat, a stretch that's carried on leaves no direction thinner than 1e-5 of the two keys' thinnest stretch, or thin enough to be flat at the track's tolerance. Only such a direction is held back, and the pivot keeps to its path.
 - An ease has no effect on a track's curves, and the last key's has none on any frame.
 - In a track's curves, a key has its own factors' stretch and shear. The rest follows its neighbor on the side toward the first key that isn't flat, or key 0 if all are. That key follows the identity, as if the identity came before it.
-- A mirrored key reflects its neighbor's axis, or else the one that leaves its rotation nearest to the neighbor's. A flat key takes its neighbor's reflection, or lack of one, and the nearest rotation that then fits.
+- If the first key that isn't flat is mirrored, and a later key is unmirrored, it reflects the axis that leaves the smallest turn into the first unmirrored key, from the key just before that.
+- Any other mirrored key reflects its neighbor's axis, or else the one that leaves its rotation nearest to the neighbor's. A flat key takes its neighbor's reflection, or lack of one, and the nearest rotation that then fits.
 - A key's angles are those with the least sum of squared differences from its neighbor's. A difference within the tolerance of a half turn is an increase with time. At gimbal lock, the z angle keeps its neighbor's value.
 - Of two sets of Euler angles whose distances from the neighbor's are within 1e-9, a key takes the one whose y is within a quarter turn of zero, apart from whole turns.
 - A key is at gimbal lock if it's restored within the tolerance by angles whose y is exactly a quarter turn either way, and the cosine of its own y is at most the tolerance's square root. It keeps the y that fits best, if that restores it too.

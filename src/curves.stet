@@ -43,9 +43,42 @@ pub fn Track.curves(self) -> List<CurveKey<n>> fails NotFinite {
     }
   }
 
+  // Which axis a track starts flipped in only shows where it unflips.
+  curves = @curves_reflecting(none)
+  axis = unflipped_axis(curves, @tolerance) else return curves
+  if curves[0].reflection == axis { curves } else { @curves_reflecting(axis) }
+}
+
+// If the curves start with a reflection and lose it, this is the axis that would leave the smallest
+// turn there. The key before that has the same orientation whichever axis it reflects.
+fn unflipped_axis<n>(curves: [CurveKey<n>], tolerance: Tolerance) -> Axis? {
+  unflipped = try curves.find_where(key => key.reflection is none)
+  if unflipped == 0 { return none }
+  before = curves[unflipped - 1]
+  curves[unflipped].nearest_reflection(
+    reflect(before.rotation.matrix, before.reflection),
+    tolerance,
+  )
+}
+
+// If the first key that isn't flat is mirrored, it reflects this axis, or else its own.
+fn Track.curves_reflecting(self, axis: Axis?) -> List<CurveKey<n>> {
+  claim if succeeds {
+    result.size == @keys.size and every i, values in result { @is_true_to(@keys[i], values) }
+  }
+
+  claim if succeeds {
+    every i in 1..@keys.size {
+      if @is_mirrored(@keys[i - 1]) and @is_mirrored(@keys[i]) {
+        result[i].reflection == result[i - 1].reflection
+      }
+    }
+  }
+
   // A flat key fits too many answers to lead the others.
   leader = @keys.find_where(key => key.transform.handedness(@tolerance) != :flat) else 0
-  var curves = List.filled(@keys.size, @follow(@keys[leader], CurveKey<n>.identity(), :later))
+  start = CurveKey { ..CurveKey<n>.identity(), reflection: axis }
+  var curves = List.filled(@keys.size, @follow(@keys[leader], start, :later))
   for i in leader + 1..@keys.size {
     invariant every j in leader..i { @is_true_to(@keys[j], curves[j]) }
     invariant every j in leader + 1..i {
@@ -149,12 +182,16 @@ fn Factors.oriented_like(take self, neighbor: CurveKey<n>, tolerance: Tolerance)
     orientation =
       turn_lost_axes(orientation, @stretch, reflect(neighbor.rotation.matrix, @reflection))
   } else if @reflection is not none {
-    relative = algebra.multiply(algebra.transpose(neighbor.rotation.matrix), orientation)
-    @reflection = neighbor.reflection else best_reflection(relative, tolerance)
+    @reflection = neighbor.reflection else neighbor.nearest_reflection(orientation, tolerance)
   }
 
   @rotation = rotations.from_matrix(reflect(orientation, @reflection))
   self
+}
+
+// Returns the axis whose reflection leaves a mirrored orientation nearest to this key's rotation.
+fn CurveKey.nearest_reflection(self, orientation: Matrix<n>, tolerance: Tolerance) -> Axis {
+  best_reflection(algebra.multiply(algebra.transpose(@rotation.matrix), orientation), tolerance)
 }
 
 // An axis with no stretch may point anywhere, so this brings those nearest to the reference's.

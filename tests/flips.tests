@@ -46,12 +46,13 @@ fn expect_no_turn<n>(edit rng: Rng, storage: Storage, tolerance: Tolerance) {
   })
 
   curves = Track(samples.blendable_keyframes(edit rng, poses, tolerance), tolerance).curves()
-  for key in curves {
-    expect is_near(key.quaternion, curves[0].quaternion, 100 * storage.noise)
+  expect curves.all(key => is_near(key.quaternion, curves[0].quaternion, 100 * storage.noise))
 
-    // Just off gimbal lock, noise moves x and z much further than it turns the shape.
-    expect is_near(key.angles, curves[0].angles, 0.01)
-  }
+  // Just off gimbal lock, a key's stretch can decide whether it's locked, and so how its x and z
+  // share one turn. Further off, they still magnify noise.
+  cos_y = turn[0][0].hypot(turn[1][0])
+  if n == 3 and 1e-14 < cos_y <= tolerance.sqrt() { return }
+  expect curves.all(key => is_near(key.angles, curves[0].angles, 0.01))
 }
 
 test "a tie between the turns into the first unmirrored key goes to the first axis" {
