@@ -57,3 +57,5 @@
 - A key is at gimbal lock if it's restored within the tolerance by angles whose y is exactly a quarter turn either way, and the cosine of its own y is at most the tolerance's square root. It keeps the y that fits best, if that restores it too.
 - A pivot may be any finite point. If it's so distant that a position, or the swing between two keys, overflows an F64, then `curves` or that inner frame fails with `NotFinite`. The keys still play.
 - A key's quaternion has the sign that's nearer to its neighbor's. Within the tolerance of a half turn, it goes the way that a blend's half turns go.
+- Between neighbors that aren't flat, an angle that changes by a half turn, give or take one degree, goes the way round that's nearer to how their blend turns. So does the quaternion, if its own turn is that near a half turn. This overrides the rules above, unless neither way is nearer by more than the tolerance.
+- The nearer way is the one that ends nearer, as a quaternion, to where the blend's turn takes the neighbor's. If two angles make half turns at once, from one gimbal lock to the other, only the earlier of x, y and z is reversed.

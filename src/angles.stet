@@ -10,11 +10,16 @@ pub type Angles<n> = [F64; n * (n - 1) / 2]
 // to restore a key within a fine tolerance, so the rotation is kept too.
 data EulerForm<n> { angles: Angles<n>, rotation: Rotation<n> }
 
+fn in_space<n>(angles: Angles<n>) -> Vector<3> {
+  require 2 <= n <= 3
+
+  if n == 2 { [0.0, 0.0, angles[0]] } else { vector_by<3>(i => angles[i]) }
+}
+
 fn rotation_by<n>(angles: Angles<n>) -> Rotation<n> fails NotFinite {
   require 2 <= n <= 3
 
-  in_space = if n == 2 { [0.0, 0.0, angles[0]] } else { vector_by<3>(i => angles[i]) }
-  rotation = Rotation<3>.from_euler_angles(in_space) catch _ { fail NotFinite {} }
+  rotation = Rotation<3>.from_euler_angles(in_space<n>(angles)) catch _ { fail NotFinite {} }
   rotations.from_matrix(matrix_by<n>((i, j) => rotation.matrix[i][j]))
 }
 

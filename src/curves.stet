@@ -87,7 +87,9 @@ fn Track.curves_reflecting(self, axis: Axis?) -> List<CurveKey<n>> {
       }
     }
 
-    curves[i] = @follow(@keys[i], curves[i - 1], :later)
+    var values = @follow(@keys[i], curves[i - 1], :later)
+    values.turn_with(@blends[i - 1].motion, curves[i - 1], @tolerance)
+    curves[i] = values
   }
 
   spec after_leader = curves
