@@ -1,4 +1,4 @@
-import affine { NotAffine, NotFinite, Transform }
+import affine { NotAffine, NotFinite, Transform, f32_tolerance }
 import ./plain
 import ./samples
 
@@ -45,6 +45,16 @@ test "a homogeneous matrix may have a weight, and noise in its last row" {
 test "perspective and a weight of zero are refused" {
   last_row = each([0.0, 0.001, 1.0], [0.0, 0.0, 0.0])
   expect Transform<2>.from_homogeneous([[1, 0, 0], [0, 1, 0], last_row]) fails NotAffine {}
+}
+
+test "a photograph's slight warp is refused, even at the F32 tolerance" {
+  warp = [[1.0, 0.0, 0.0], [0.0, 1.0, 0.0], [8e-6, 0.0, 1.0]]
+  expect Transform<2>.from_homogeneous(warp, f32_tolerance) fails NotAffine {}
+
+  noise = [[1.0, 0.0, 0.0], [0.0, 1.0, 0.0], [1e-10, 0.0, 1.0]]
+  expect Transform<2>.from_homogeneous(noise, f32_tolerance) == Transform<2>.identity()
+  expect Transform<2>.from_homogeneous(noise) == Transform<2>.identity()
+  expect Transform<2>.from_homogeneous(noise, 1e-12) fails NotAffine {}
 }
 
 test "perspective along any axis is measured against the size of the weight" {
