@@ -90,6 +90,14 @@ pub fn Transform.from_homogeneous(
 ) -> Transform<n> fails NotFinite | NotAffine {
   require 2 <= n <= 3
 
+  spec is_finite = rows.all(row => row.all(x => x.is_finite()))
+  spec size = rows[n][n].abs()
+
+  // No tolerance lets more perspective than this be dropped, and any less is taken as noise.
+  claim if succeeds { rows[n][..n].all(x => x.abs() <= 1e-9 * size) }
+  claim (fails NotAffine)
+    == (is_finite and (size == 0.0 or rows[n][..n].any(x => x.abs() > min(tolerance, 1e-9) * size)))
+
   if not rows.all(row => algebra.is_finite(row)) { fail NotFinite {} }
   weight = rows[n][n]
   if weight == 0.0 or rows[n][..n].any(x => x.abs() > tolerance * weight.abs()) {

@@ -61,7 +61,7 @@ test "perspective along any axis is measured against the size of the weight" {
   tolerance = each(samples.tolerances)
   (weight, amount) = (each(0.001, -1.0, 1000.0), each(0.9, -0.9, 1.1, -1.1))
   var rows = plain.diagonal([weight; 4])
-  rows[3][each(0..3)] = amount * tolerance * weight
+  rows[3][each(0..3)] = amount * min(tolerance, 1e-9) * weight
   if amount.abs() < 1 {
     expect Transform<3>.from_homogeneous(rows, tolerance) == Transform<3>.identity()
   } else {
