@@ -83,6 +83,10 @@ pub fn Transform.identity() -> Transform<n> {
   Transform { linear: algebra.identity<n>(), shift: [0.0; n] }
 }
 
+// Perspective moves a point by the square of its distance, so even a slight one shows in pixels.
+// Storing a matrix adds no noise to zeros, so a coarse tolerance has no need to forgive more.
+const max_perspective = 1e-9
+
 // Reads a 3 by 3 or 4 by 4 matrix whose last column is the shift, and divides it by its last entry.
 pub fn Transform.from_homogeneous(
   rows: Matrix<n + 1>,
@@ -100,9 +104,8 @@ pub fn Transform.from_homogeneous(
 
   if not rows.all(row => algebra.is_finite(row)) { fail NotFinite {} }
   weight = rows[n][n]
-  if weight == 0.0 or rows[n][..n].any(x => x.abs() > tolerance * weight.abs()) {
-    fail NotAffine {}
-  }
+  allowed = min(tolerance, max_perspective) * weight.abs()
+  if weight == 0.0 or rows[n][..n].any(x => x.abs() > allowed) { fail NotAffine {} }
 
   Transform.new(matrix_by<n>((i, j) => rows[i][j] / weight), vector_by<n>(i => rows[i][n] / weight))
 }
