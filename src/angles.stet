@@ -79,16 +79,18 @@ fn Transform.at_gimbal_lock(
   cos_y = rotation.matrix[0][0].hypot(rotation.matrix[1][0])
   if cos_y > tolerance.sqrt() { return none }
 
+  analysis = @analyze(tolerance)
+  allowed = (tolerance * analysis.largest_stretch()).ldexp(analysis.exponent) + underflow_margin
   [x, y, _] = rotations.euler_angles_with_z(rotation, z)
-  exact_lock = try @restoring_form([x, (pi / 2.0).copysign(y), z], tolerance, compose_with)
-  @restoring_form([x, y, z], tolerance, compose_with) else exact_lock
+  exact_lock = try @restoring_form([x, (pi / 2.0).copysign(y), z], allowed, compose_with)
+  @restoring_form([x, y, z], allowed, compose_with) else exact_lock
 }
 
 // Returns none unless the factors still restore the transform, once they're given these angles.
 fn Transform.restoring_form(
   self,
   euler_angles: Vector<3>,
-  tolerance: Tolerance,
+  allowed: F64,
   compose_with: fn(Rotation<n>) -> Transform<n> fails NotFinite,
 ) -> EulerForm<n>? {
   require n == 3
@@ -97,9 +99,6 @@ fn Transform.restoring_form(
   rotation = rotation_by<n>(angles)
   restored = compose_with(rotation) catch _ { return none }
   error = algebra.largest_entry(matrix_by<n>((i, j) => restored.linear[i][j] - @linear[i][j]))
-
-  analysis = @analyze(tolerance)
-  allowed = (tolerance * analysis.largest_stretch()).ldexp(analysis.exponent) + underflow_margin
   if error <= allowed { EulerForm { angles, rotation } } else { none }
 }
 

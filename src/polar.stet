@@ -99,6 +99,14 @@ fn split_reflection<n>(
 fn best_reflection<n>(orientation: Matrix<n>, tolerance: Tolerance) -> Axis {
   require 2 <= n <= 3
 
+  // The angles are slow to find. They differ by at least as much as these diagonal entries do, so
+  // a clear lead here is no tie.
+  reversals = vector_by<n>(i => -orientation[i][i])
+  leader = algebra.best_axis(reversals)
+  if reversals.count(other => other >= reversals[leader] - 2.0 * tolerance) == 1 {
+    return Axis.all[leader]
+  }
+
   angles = vector_by<n>(i => rotations.from_matrix(reflect(orientation, Axis.all[i])).angle().abs())
   for i in 0..n - 1 {
     if angles.all(other => angles[i] <= other + tolerance) { return Axis.all[i] }
