@@ -81,6 +81,7 @@ fn Motion.waiting_stretch(self, progress: F64) -> Matrix<n>? {
   stretch = @stretch_at(progress)
   remnant = algebra.mix_matrices(remnant_of(@start_stretch), remnant_of(@end_stretch), progress)
   size = algebra.largest_entry(stretch) + algebra.largest_entry(remnant) + underflow_margin
+  if not size.is_finite() { fail NotFinite {} }
   axes = signed_axes(matrix_by<n>((i, j) => stretch[i][j] / size - remnant[i][j] / size))
 
   // This is just under zero, except near underflow, where rounding could reverse a zero.

@@ -415,3 +415,12 @@ test "an ease plays huge keys, and only a frame that's too large is reported" {
   expect track.at(0.5) fails NotFinite {}
   expect track.at(1) == track.keys[1].transform
 }
+
+test "huge keys whose lost direction overflows beyond them are reported, and don't panic" {
+  axes = plain.turn((25.0).to_radians())
+  keys = [[1.7e308, -8.3e307], [1.7e308, 0.0]].map(stretch => {
+    Transform(product(axes, product(diagonal(stretch), plain.transpose(axes))))
+  })
+
+  expect Track(eased(keys[0], keys[1], Ease(-10, 10)), 0.99).at(0.5) fails NotFinite {}
+}
