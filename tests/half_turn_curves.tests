@@ -1,7 +1,6 @@
 // Which way a track's curves go round a half turn. half_turns.tests has the way that blends go.
 
 import affine { Matrix, Track, Transform, Vector, f32_tolerance }
-import arrays
 import math { pi }
 import random { Rng }
 import ./plain { along, is_near, is_near_matrix, product, transpose, turn_by_angles }
@@ -9,7 +8,10 @@ import ./samples { Storage, keyframes, pick }
 
 fn turned(degrees: Vector<3>) -> Matrix<3> { turn_by_angles<3>(degrees.map(x => x.to_radians())) }
 
-fn in_degrees<n>(angles: [F64; n]) -> [F64; n] { arrays.map(angles, x => x.to_degrees()) }
+fn in_degrees<n>(take angles: [F64; n]) -> [F64; n] {
+  for edit angle in angles { angle = angle.to_degrees() }
+  angles
+}
 
 test "a sheared key that's written to six places makes its half turn as the track does" {
   keys = keyframes([
@@ -109,7 +111,7 @@ fn expect_track_followed<n>(track: Track<n>) {
     }
 
     if plain.dot(from.quaternion, to.quaternion).abs() <= (0.5).to_radians().sin() {
-      opposite = arrays.map(to.quaternion, x => -x)
+      opposite = along([0.0; 4], to.quaternion, -1)
       expect is_nearer(
         plain.turn_by_quaternion<n>(along(from.quaternion, to.quaternion, 0.5)),
         plain.turn_by_quaternion<n>(along(from.quaternion, opposite, 0.5)),
