@@ -2,6 +2,7 @@
 
 ## Open questions about the spec
 - **Should a shape that's flat at every key be able to flip?** A card with no depth that's scaled by (-1, 1, 0), (0, 1, 0) and (1, 1, 0) only flips in x, but its curves make a half turn about y. Rule 16 could be read to forbid that. But a flat key isn't mirrored, and takes its neighbor's reflection or lack of one, so that's kept. Any depth over the tolerance avoids it.
+- **Should a flat key keep a slanted shape's shear?** Take [[1, 1], [0, 1]], with its x column scaled by -1, 0 and 1. The flat key's own factors have no shear, so its angle is -45 degrees, between two of 0. Rule 16 clashes there with rule 13, unless a key may have a stretch and a shear that aren't its own factors'. Rule 13 is kept.
 
 ## Rules that always hold
 1. Multiplying my factors gives my matrix back, within the tolerance, even if it's flat, and even if I take the rotation as Euler angles.

@@ -61,3 +61,12 @@ test "a tie between the turns into the first unmirrored key goes to the first ax
   poses = [turned_scale([-1, 1], 130), diagonal([0.0; 2]), turned_scale([1, 1], 130 + turn)]
   expect Track(keyframes(poses), affine.f32_tolerance).curves()[0].reflection == axis
 }
+
+test "a slanted sprite that flips in x leans only at its flat key, which has no shear to hold that" {
+  slanted = product(turned_scale([1, 1], 130), [[1, 1], [0, 1]])
+  curves = Track(keyframes([-1.0, 0.0, 1.0].map(x => product(slanted, diagonal([x, 1]))))).curves()
+  expect curves[0].reflection == :x and curves[1].shear == [0]
+  for i, degrees in [130.0, 85.0, 130.0] {
+    expect is_near(curves[i].angles, [degrees.to_radians()])
+  }
+}
