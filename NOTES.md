@@ -1,9 +1,5 @@
 # Notes
 
-## Open questions about the spec
-- **Should a shape that's flat at every key be able to flip?** A card with no depth that's scaled by (-1, 1, 0), (0, 1, 0) and (1, 1, 0) only flips in x, but its curves make a half turn about y. Rule 16 could be read to forbid that. But a flat key isn't mirrored, and takes its neighbor's reflection or lack of one, so that's kept. Any depth over the tolerance avoids it.
-- **Should a flat key keep a slanted shape's shear?** Take [[1, 1], [0, 1]], with its x column scaled by -1, 0 and 1. The flat key's own factors have no shear, so its angle is -45 degrees, between two of 0. Rule 16 clashes there with rule 13, unless a key may have a stretch and a shear that aren't its own factors'. Rule 13 is kept.
-
 ## Rules that always hold
 1. Multiplying my factors gives my matrix back, within the tolerance, even if it's flat, and even if I take the rotation as Euler angles.
 2. A blend gives me exactly my first transform at 0, and exactly my second at 1, and leaves and reaches them without a jump.
@@ -20,7 +16,7 @@
 13. Each key's curve values multiply back to that key: its linear part within the tolerance, and its pivot's image to within rounding.
 14. After a key with no ease, or one of (1, 1), every frame up to the next key is exactly their blend, at the fraction of the time that has passed.
 15. No ease gives a frame the opposite handedness to either key around it.
-16. A shape that only flips along one of its own axes gets no turn in its curves, even if it starts flipped.
+16. A shape that only flips along one of its own axes gets no turn in its curves, even if it starts flipped. README.md gives the limits, for a shape that's flat all the while that it's flipped, and for a slanted one.
 
 ## Other rules that a user would notice
 - A mirrored transform reflects the axis that leaves the smallest rotation. One whose rotation's angle is within the tolerance, in radians, of the smallest ties with it, and then x comes before y and y before z. Curves break their reflections' ties in the same way.
