@@ -134,6 +134,13 @@ test "a door's edited angle swings it about its hinge" {
   expect is_near_matrix(open.linear, turned([0, 0, 180])) and is_near(open.shift, [20, 0, 0])
 }
 
+test "a key isn't equal to one that was only edited to have its angles" {
+  still = Track(keyframes(List.filled(5, diagonal([1.0; 2])))).curves()[4]
+  var spun = Track(keyframes([1.0, -1, 1, -1, 1].map(x => diagonal([x; 2])))).curves()[4]
+  spun.angles = still.angles
+  expect spun.quaternion == still.quaternion and spun != still
+}
+
 test "values that aren't finite can't be multiplied back" {
   var key = Track(keyframes([diagonal([0.0; 2])])).curves()[0]
   bad = each(F64.nan(), F64.infinity())

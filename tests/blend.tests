@@ -7,8 +7,12 @@ import ./exact
 import ./plain { diagonal, is_near_matrix, product, turn }
 import ./samples { Entry }
 
-fn halfway<n>(start: Matrix<n>, end: Matrix<n>) -> Matrix<n> {
-  Blend(Transform(start), Transform(end)).at(0.5).linear
+fn halfway<n>(
+  start: Matrix<n>,
+  end: Matrix<n>,
+  tolerance: Tolerance = affine.default_tolerance,
+) -> Matrix<n> {
+  Blend(Transform(start), Transform(end), tolerance).at(0.5).linear
 }
 
 test "halfway to a half turn is a quarter turn, where the average is zero" {
@@ -55,6 +59,18 @@ test "a blend keeps a direction that the tolerance calls lost" {
   expect halfway(diagonal([1.0, -1e-12]), diagonal([3.0, -1e-12])) == diagonal([2.0, -1e-12])
 }
 
+test "a rolling cable collapses at a tolerance that calls it flat, and not at a smaller one" {
+  (start, end) = (diagonal([1000, 0.004, 0.004]), diagonal([1000, -0.004, -0.004]))
+  expect Transform(start).classify(affine.f32_tolerance) == :flat
+  expect is_near_matrix(halfway(start, end, affine.f32_tolerance), diagonal([1000.0, 0, 0]))
+  expect Transform(start).classify(1e-6) == :shear_free
+  expect is_near_matrix(halfway(start, end, 1e-6), [[1000, 0, 0], [0, 0, -0.004], [0, 0.004, 0]])
+}
+
+test "two flat ends can have a solid frame between them" {
+  expect is_near_matrix(halfway([[1, 1], [0, 0]], [[1, -1], [0, 0]]), diagonal([(0.5).sqrt(); 2]))
+}
+
 test "a pose that's held doesn't move" {
   pose = Transform([[0.1, 0.7], [-0.3, 0.9]], [0.1, 0.7])
   expect Blend(pose, pose).at(0.3) == pose
@@ -65,6 +81,12 @@ test "a fraction outside 0 to 1 is refused" {
   expect blend.at(each(-1e-300, 1.0000001, F64.infinity(), F64.nan())) fails FractionOutOfRange {
     ..,
   }
+}
+
+test "a refused fraction is named in the message" {
+  blend = Blend(Transform<2>.identity(), Transform(turn(1)))
+  message = ("{blend.at(1.5).linear}") catch refusal { "{refusal}" }
+  expect message == "a blend runs from 0 to 1, and has no transform at 1.5"
 }
 
 test "a stretch that overflows is reported, and the ends still come back" {

@@ -42,6 +42,15 @@ test "a rotation in space has a fixed axis, and a screw slides along it" {
   expect Transform(turn, [3, 1, -5]).fixed_set() == :sliding_line(axis, [0, 0, -5])
 }
 
+test "in map coordinates, the F32 tolerance takes a screw's slide for noise" {
+  screw = Transform([[0, -1, 0], [1, 0, 0], [0, 0, 1]], [500_000, -500_000, 5])
+  expect screw.fixed_set(affine.f32_tolerance) is :line(line)
+    and is_line(line, [500_000, 0, 0], [0, 0, 1], 1e-9)
+  expect screw.fixed_set() is :sliding_line(line, slide)
+    and is_line(line, [500_000, 0, 0], [0, 0, 1], 1e-9)
+    and slide == [0, 0, 5]
+}
+
 test "a fixed point that's too far away for an F64 is reported" {
   expect Transform(diagonal([1.001, 2.0]), [1e308, 0]).fixed_set() fails NotFinite {}
 }

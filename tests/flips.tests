@@ -1,8 +1,9 @@
 // The curves of shapes that flip, by way of a flat key.
 
 import affine { Axis, Tolerance, Track, Vector }
+import math { pi }
 import random { Rng }
-import ./plain { diagonal, is_near, product, turn_about, turned_scale }
+import ./plain { diagonal, is_near, is_near_matrix, product, turn_about, turned_scale }
 import ./samples { Storage, keyframes, pick }
 
 test "a sprite that starts flipped, and only unflips, doesn't turn" {
@@ -69,4 +70,25 @@ test "a slanted sprite that flips in x leans only at its flat key, which has no 
   for i, degrees in [130.0, 85.0, 130.0] {
     expect is_near(curves[i].angles, [degrees.to_radians()])
   }
+}
+
+test "a card with no depth gets a half turn as it unflips, and one with a little depth doesn't" {
+  card = Track(keyframes([-1.0, 0.0, 1.0].map(x => diagonal([x, 1, 0]))))
+  curves = card.curves()
+  expect curves.all(key => key.reflection is none)
+  for i, y in [pi, pi, 2 * pi] { expect is_near(curves[i].angles, [0, y, 0]) }
+  expect is_near_matrix(card.at(1.5).linear, diagonal([0.5, 1, 0]))
+
+  solid = Track(keyframes([-1.0, 0.0, 1.0].map(x => diagonal([x, 1, 0.001])))).curves()
+  expect solid.map(key => key.reflection) == [some(Axis.x), some(Axis.x), none]
+  expect solid.all(key => key.angles == [0, 0, 0])
+}
+
+test "a sprite that flips in x and unflips in y gets a half turn that it never plays" {
+  scales: List<Vector<2>> = [[1, 1], [0, 1], [-1, 1], [-1, 0], [-1, -1]]
+  track = Track(keyframes(scales.map(scale => diagonal(scale))))
+  curves = track.curves()
+  expect curves.map(key => key.reflection) == [none, none, some(Axis.x), some(Axis.x), none]
+  expect curves.map(key => key.angles[0]) == [0, 0, 0, 0, pi]
+  expect is_near_matrix(track.at(3.5).linear, diagonal([-1, -0.5]))
 }

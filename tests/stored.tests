@@ -198,6 +198,18 @@ test "a shape that's written to six significant digits keeps its class" (seed: u
   }
 }
 
+test "a rotation that's written to four places needs a tolerance of 1e-3" {
+  turn = Transform([[0.7828, -0.482, 0.3937], [0.5488, 0.8329, -0.0715], [-0.2935, 0.2721, 0.9164]])
+  expect turn.classify(f32_tolerance) == :general and turn.fixed_set(f32_tolerance) is :point(_)
+  expect turn.classify(1e-3) == :rigid and turn.fixed_set(1e-3) is :line(_)
+}
+
+test "to six significant digits, a fixed line 5 units from the origin can need 1e-4" {
+  stretch = Transform([[1.19847, 0.101127], [0.101127, 1.05153]], [-1.11376, -0.567488])
+  expect stretch.fixed_set(f32_tolerance) is :sliding_line(_, _)
+  expect stretch.fixed_set(1e-4) is :line(line) and is_near(line.point, [4.455, 2.270], 0.001)
+}
+
 // An entry of just over 1 loses the most.
 fn to_six_digits(take matrix: Matrix<3>) -> Matrix<3> {
   for edit row in matrix {

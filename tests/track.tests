@@ -68,6 +68,11 @@ test "a refusal names the first key at fault, whatever is wrong with later ones"
     == "the time of key 2 isn't later than the one before it"
 }
 
+test "a refusal of opposite handedness says which key, and why" {
+  expect "{TrackError.opposite_handedness(1)}"
+    == "key 1 can't be blended with the one before it, since only one of them is mirrored"
+}
+
 test "keys may be as far apart, or as close, as two times can be" {
   huge = F64.max_value()
   expect is_near(Track(slides_at([-huge, huge])).at(huge / 2).shift, [0.75, 0])

@@ -42,6 +42,19 @@ test "a homogeneous matrix may have a weight, and noise in its last row" {
   expect transform == Transform([[1, 0], [0, 2]], [3, 4])
 }
 
+test "a negative weight is divided out, and a tiny one can overflow" {
+  expect Transform<2>.from_homogeneous([[2, 0, 6], [0, 4, 8], [0, 0, -2]])
+    == Transform([[-1, 0], [0, -2]], [-3, -4])
+  expect Transform<2>.from_homogeneous([[1e300, 0, 0], [0, 1, 0], [0, 0, 1e-10]]) fails NotFinite {}
+}
+
+test "a matrix's refusals say what's wrong" {
+  (not_finite, not_affine) = (NotFinite {}, NotAffine {})
+  expect "{not_finite}" == "a number is NaN, infinite or too large for an F64"
+  expect "{not_affine}"
+    == "the matrix isn't affine: its last row must be zeros and then a nonzero weight"
+}
+
 test "perspective and a weight of zero are refused" {
   last_row = each([0.0, 0.001, 1.0], [0.0, 0.0, 0.0])
   expect Transform<2>.from_homogeneous([[1, 0, 0], [0, 1, 0], last_row]) fails NotAffine {}
