@@ -24,28 +24,20 @@ fn rotation_by<n>(angles: Angles<n>) -> Rotation<n> fails NotFinite {
 }
 
 // Chooses the angles for these factors of the transform.
-fn Transform.euler_form(
-  self,
-  factors: Factors<n>,
-  neighbor: Angles<n>,
-  order: Order,
-  tolerance: Tolerance,
-) -> EulerForm<n> {
+fn Transform.euler_form(self, factors: Factors<n>, approach: Approach<n>) -> EulerForm<n> {
   rotation = factors.rotation
   if n == 3 {
-    at_lock = @at_gimbal_lock(rotation, neighbor[2], tolerance, other => {
+    at_lock = @at_gimbal_lock(rotation, approach.angles[2], approach.tolerance, other => {
       Factors { ..factors, rotation: other }.compose()
     })
 
     if at_lock is some(locked) {
-      return EulerForm {
-        ..locked,
-        angles: wind_toward<n>(locked.angles, neighbor, order, tolerance),
-      }
+      angles = approach.the_played_way(approach.the_short_way(locked.angles))
+      return EulerForm { ..locked, angles }
     }
   }
 
-  EulerForm { angles: nearest_angles(rotation, neighbor, order, tolerance), rotation }
+  EulerForm { angles: approach.the_played_way(approach.nearest_angles(rotation)), rotation }
 }
 
 // Returns the same rotation, whose Euler angles have a z of 0 if the transform is at gimbal lock.
@@ -103,41 +95,16 @@ fn Transform.restoring_form(
 }
 
 // Returns the rotation's angles that have the least sum of squared differences from the neighbor's.
-fn nearest_angles<n>(
-  rotation: Rotation<n>,
-  neighbor: Angles<n>,
-  order: Order,
-  tolerance: Tolerance,
-) -> Angles<n> {
-  if n == 2 {
-    return wind_toward<n>([rotation.angle()], neighbor, order, tolerance)
-  }
+fn Approach.nearest_angles(self, rotation: Rotation<n>) -> Angles<n> {
+  if n == 2 { return @the_short_way([rotation.angle()]) }
 
   // Apart from whole turns and gimbal lock, a rotation has just these two sets of Euler angles.
   [x, y, z] = rotation.euler_angles()
-  upright = wind_toward<n>([x, y, z], neighbor, order, tolerance)
-  flipped = wind_toward<n>([x + pi, pi - y, z + pi], neighbor, order, tolerance)
-  gain = algebra.distance(upright, neighbor) - algebra.distance(flipped, neighbor)
+  upright = @the_short_way([x, y, z])
+  flipped = @the_short_way([x + pi, pi - y, z + pi])
+  gain = algebra.distance(upright, @angles) - algebra.distance(flipped, @angles)
   if gain > rounding_tie { flipped } else { upright }
 }
 
 // Two sets of angles are equally near if their distances differ by no more than this.
 const rounding_tie = 1e-9
-
-// Adds whole turns to each angle, to bring it within a half turn of the neighbor's.
-fn wind_toward<n>(
-  angles: [F64],
-  neighbor: Angles<n>,
-  order: Order,
-  tolerance: Tolerance,
-) -> Angles<n> {
-  require angles.size == neighbor.size
-
-  vector_by<n * (n - 1) / 2>(i => {
-    // A half turn is an increase, even from an angle whose rounding is more than the tolerance.
-    largest_increase = pi + tolerance + 4.0 * F64.epsilon() * neighbor[i].abs()
-    increase = order.sign * (angles[i] - neighbor[i])
-    turns = ((largest_increase - increase) / tau).floor()
-    angles[i] + order.sign * turns * tau
-  })
-}

@@ -36,8 +36,7 @@ type Motion<n> {
   start_stretch: Matrix<n>,
   end_stretch: Matrix<n>,
   start_orientation: Matrix<n>,
-  turn_axis: Vector<3>,
-  turn_angle: F64,
+  turn: Turn,
   // How thin a direction may get beyond the ends. It's none if either of them is flat.
   least_stretch: F64?,
 } where 2 <= n <= 3
@@ -117,7 +116,7 @@ fn Blend.swing(self, fraction: F64) -> Vector<n> {
 
 // Returns what has to be added to a linear map to bring it back, after this much of the turn.
 fn Motion.undoing_turn(self, linear: Matrix<n>, fraction: F64) -> Matrix<n> {
-  turn = rotations.matrix_about<n>(@turn_axis, @turn_angle * fraction)
+  turn = rotations.matrix_about<n>(@turn.axis, @turn.angle * fraction)
   identity = algebra.identity<n>()
   algebra.multiply(matrix_by<n>((i, j) => identity[i][j] - turn[i][j]), linear)
 }
@@ -129,7 +128,6 @@ const underflow_margin = 10 * smallest_positive
 fn motion_between<n>(start: Analysis<n>, end: Analysis<n>, tolerance: Tolerance) -> Motion<n> {
   reference = reference_orientation(start, end, tolerance)
   (from, to) = (start.orientation(reference), end.orientation(reference))
-  turn = rotations.from_matrix(algebra.multiply(to, algebra.transpose(from)))
   var start_stretch = start.without_orientation(from), end_stretch = end.without_orientation(to)
   var least_stretch: F64? = none
   if not start.is_flat() and not end.is_flat() {
@@ -147,8 +145,7 @@ fn motion_between<n>(start: Analysis<n>, end: Analysis<n>, tolerance: Tolerance)
     start_stretch,
     end_stretch,
     start_orientation: from,
-    turn_axis: turn.axis(),
-    turn_angle: angle_to_sweep(turn, tolerance),
+    turn: turn_between(from, to, tolerance),
     least_stretch,
   }
 }
@@ -176,25 +173,6 @@ fn reference_orientation<n>(
   frames.orthogonal_map(inputs, outputs, algebra.identity<n>())
 }
 
-// Returns how far to go about `turn.axis()`. That's the short way, except near a half turn, where
-// noise decides which way is shorter. Going the other way round ends at the same rotation.
-fn angle_to_sweep<n>(turn: Rotation<n>, tolerance: Tolerance) -> F64 {
-  angle = turn.angle()
-  if pi - angle.abs() > tolerance { return angle }
-
-  // The plane turns about z, so there, forward is counterclockwise.
-  is_forward = angle * leading_component(turn.axis(), tolerance) > 0.0
-  if is_forward { angle } else { angle - tau * angle.sign() }
-}
-
-// Returns the first component of a unit axis whose size is within the tolerance of the largest.
-fn leading_component(axis: Vector<3>, tolerance: Tolerance) -> F64 {
-  // A tolerance over 0.7 can let a zero tie, but its sign is only rounding noise.
-  smallest_tie = max(algebra.largest_component(axis) - tolerance, default_tolerance)
-  [x, y, z] = axis
-  if x.abs() >= smallest_tie { x } else if y.abs() >= smallest_tie { y } else { z }
-}
-
 // Unlike `symmetric_stretch`, this keeps the little that's left of a lost direction, so that a
 // blend doesn't jump as it leaves an end that's nearly flat.
 fn Analysis.without_orientation(self, orientation: Matrix<n>) -> Matrix<n> {
@@ -207,7 +185,7 @@ fn Motion.at(self, fraction: F64) -> Matrix<n> {
 }
 
 fn Motion.orientation_at(self, fraction: F64) -> Matrix<n> {
-  turn = rotations.matrix_about<n>(@turn_axis, @turn_angle * fraction)
+  turn = rotations.matrix_about<n>(@turn.axis, @turn.angle * fraction)
   algebra.multiply(turn, @start_orientation)
 }
 

@@ -21,12 +21,6 @@ pub type CurveKey<n> {
 
 pub CurveKey is Equal
 
-// Whether a key comes after the neighbor that it follows, or before it.
-table Order | sign: F64 {
-  later     | 1.0
-  earlier   | -1.0
-}
-
 // Returns the values of each key, in order. Fails only if a stretch or a position is too large for
 // an F64.
 pub fn Track.curves(self) -> List<CurveKey<n>> fails NotFinite {
@@ -55,8 +49,9 @@ fn unflipped_axis<n>(curves: [CurveKey<n>], tolerance: Tolerance) -> Axis? {
   unflipped = try curves.find_where(key => key.reflection is none)
   if unflipped == 0 { return none }
   before = curves[unflipped - 1]
-  curves[unflipped].nearest_reflection(
+  nearest_reflection(
     reflect(before.rotation.matrix, before.reflection),
+    curves[unflipped].rotation.matrix,
     tolerance,
   )
 }
@@ -77,8 +72,8 @@ fn Track.curves_reflecting(self, axis: Axis?) -> List<CurveKey<n>> {
 
   // A flat key fits too many answers to lead the others.
   leader = @keys.find_where(key => key.transform.handedness(@tolerance) != :flat) else 0
-  start = CurveKey { ..CurveKey<n>.identity(), reflection: axis }
-  var curves = List.filled(@keys.size, @follow(@keys[leader], start, :later))
+  var curves =
+    List.filled(@keys.size, @follow(@keys[leader], axis, Approach<n>.from_identity(@tolerance)))
   for i in leader + 1..@keys.size {
     invariant every j in leader..i { @is_true_to(@keys[j], curves[j]) }
     invariant every j in leader + 1..i {
@@ -87,9 +82,8 @@ fn Track.curves_reflecting(self, axis: Axis?) -> List<CurveKey<n>> {
       }
     }
 
-    var values = @follow(@keys[i], curves[i - 1], :later)
-    values.turn_with(@blends[i - 1].motion, curves[i - 1], @tolerance)
-    curves[i] = values
+    approach = Approach.from_neighbor(curves[i - 1], :later, @blends[i - 1].motion, @tolerance)
+    curves[i] = @follow(@keys[i], curves[i - 1].reflection, approach)
   }
 
   spec after_leader = curves
@@ -97,7 +91,8 @@ fn Track.curves_reflecting(self, axis: Axis?) -> List<CurveKey<n>> {
     invariant every j in i..@keys.size { @is_true_to(@keys[j], curves[j]) }
     invariant every j in leader..@keys.size { identical(curves[j], after_leader[j]) }
 
-    curves[i] = @follow(@keys[i], curves[i + 1], :earlier)
+    approach = Approach.from_neighbor(curves[i + 1], :earlier, @blends[i].motion, @tolerance)
+    curves[i] = @follow(@keys[i], curves[i + 1].reflection, approach)
   }
 
   curves
@@ -132,36 +127,16 @@ pub fn CurveKey.compose(self) -> Transform<n> fails NotFinite {
   Transform.new(linear, algebra.subtract(@position, algebra.apply(linear, @pivot)))
 }
 
-fn CurveKey.identity() -> CurveKey<n> {
-  require 2 <= n <= 3
-
-  rotation = rotations.from_matrix(algebra.identity<n>())
-  angles = [0.0; n * (n - 1) / 2]
-  CurveKey {
-    time: 0,
-    position: [0.0; n],
-    reflection: none,
-    stretch: [1.0; n],
-    shear: [0.0; n * (n - 1) / 2],
-    angles,
-    quaternion: [0, 0, 0, 1],
-    pivot: [0.0; n],
-    rotation,
-    unedited: EulerForm { angles, rotation },
-  }
-}
-
-fn Track.follow(self, key: Keyframe<n>, neighbor: CurveKey<n>, order: Order) -> CurveKey<n> {
+// `axis` is the reflection that the key takes if it can.
+fn Track.follow(self, key: Keyframe<n>, axis: Axis?, approach: Approach<n>) -> CurveKey<n> {
   claim if succeeds { @is_true_to(key, result) }
-  claim if succeeds and @is_mirrored(key) and neighbor.reflection is not none {
-    result.reflection == neighbor.reflection
-  }
+  claim if succeeds and @is_mirrored(key) and axis is not none { result.reflection == axis }
 
   position = key.transform.apply(@pivot)
   if not algebra.is_finite(position) { fail NotFinite {} }
 
-  factors = key.transform.factors(@tolerance).oriented_like(neighbor, @tolerance)
-  unedited = key.transform.euler_form(factors, neighbor.angles, order, @tolerance)
+  factors = key.transform.factors(@tolerance).oriented_like(axis, approach)
+  unedited = key.transform.euler_form(factors, approach)
   CurveKey {
     time: key.time,
     position,
@@ -169,7 +144,7 @@ fn Track.follow(self, key: Keyframe<n>, neighbor: CurveKey<n>, order: Order) -> 
     stretch: factors.stretch,
     shear: factors.shear,
     angles: unedited.angles,
-    quaternion: neighbor.continue_quaternion(factors.rotation, order, @tolerance),
+    quaternion: approach.quaternion_for(factors.rotation),
     pivot: @pivot,
     rotation: factors.rotation,
     unedited,
@@ -177,23 +152,28 @@ fn Track.follow(self, key: Keyframe<n>, neighbor: CurveKey<n>, order: Order) -> 
 }
 
 // Returns factors with the same product, whose reflection and rotation follow the neighbor's.
-fn Factors.oriented_like(take self, neighbor: CurveKey<n>, tolerance: Tolerance) -> Factors<n> {
+fn Factors.oriented_like(take self, axis: Axis?, approach: Approach<n>) -> Factors<n> {
   var orientation = reflect(@rotation.matrix, @reflection)
   if @flattening is not none {
-    @reflection = neighbor.reflection
-    orientation =
-      turn_lost_axes(orientation, @stretch, reflect(neighbor.rotation.matrix, @reflection))
+    @reflection = axis
+    orientation = turn_lost_axes(orientation, @stretch, reflect(approach.rotation, @reflection))
   } else if @reflection is not none {
-    @reflection = neighbor.reflection else neighbor.nearest_reflection(orientation, tolerance)
+    @reflection = axis else nearest_reflection(orientation, approach.rotation, approach.tolerance)
   }
 
   @rotation = rotations.from_matrix(reflect(orientation, @reflection))
   self
 }
 
-// Returns the axis whose reflection leaves a mirrored orientation nearest to this key's rotation.
-fn CurveKey.nearest_reflection(self, orientation: Matrix<n>, tolerance: Tolerance) -> Axis {
-  best_reflection(algebra.multiply(algebra.transpose(@rotation.matrix), orientation), tolerance)
+// Returns the axis whose reflection leaves a mirrored orientation nearest to a rotation.
+fn nearest_reflection<n>(
+  orientation: Matrix<n>,
+  rotation: Matrix<n>,
+  tolerance: Tolerance,
+) -> Axis {
+  require 2 <= n <= 3
+
+  best_reflection(algebra.multiply(algebra.transpose(rotation), orientation), tolerance)
 }
 
 // An axis with no stretch may point anywhere, so this brings those nearest to the reference's.
@@ -212,26 +192,4 @@ fn turn_lost_axes<n>(
   }
 
   frames.orthogonal_map(axes, directions, reference)
-}
-
-// Returns the rotation's quaternion, with the sign that this key's reaches by turning the way that
-// a blend would. Except at a half turn, that's the nearer sign.
-fn CurveKey.continue_quaternion(
-  self,
-  rotation: Rotation<n>,
-  order: Order,
-  tolerance: Tolerance,
-) -> Vector<4> {
-  (from, to) = if order == :later { (@rotation, rotation) } else { (rotation, @rotation) }
-  turn = rotations.from_matrix(algebra.multiply(to.matrix, algebra.transpose(from.matrix)))
-  reached = rotations.turn_quaternion(
-    @quaternion,
-    turn.axis(),
-    order.sign * angle_to_sweep(turn, tolerance),
-  )
-
-  // Only the sign is taken from there, so that rounding doesn't add up from key to key.
-  quaternion = rotation.quaternion()
-  sign = algebra.dot(quaternion, reached).sign()
-  vector_by<4>(i => without_negative_zero(sign * quaternion[i]))
 }
