@@ -8,7 +8,7 @@ pub module
 must only panic explicitly
 
 part src/angles, src/blend, src/classes, src/curves, src/ease, src/factors, src/fixed_set
-part src/flatness, src/half_turns, src/polar, src/track, src/turned_scale
+part src/flatness, src/half_turns, src/polar, src/poses, src/track, src/turned_scale
 
 import math { pi, tau }
 import ./src/algebra { matrix_by, vector_by, without_negative_zero }

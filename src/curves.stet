@@ -15,7 +15,11 @@ pub type CurveKey<n> {
   // The order is x, y, z, w. Editing the angles doesn't change it.
   pub readonly quaternion: Vector<4>,
   pivot: Vector<n>,
-  rotation: Rotation<n>,
+  // The rotation that was found in the key. The quaternion stands for it, and a neighbor follows
+  // it.
+  own_rotation: Rotation<n>,
+  // The angles before any edit, and the rotation that they stand for. That's the key's own, except
+  // at gimbal lock, where the angles leave out its noise.
   unedited: EulerForm<n>,
 } where 2 <= n <= 3
 
@@ -37,43 +41,13 @@ pub fn Track.curves(self) -> List<CurveKey<n>> fails NotFinite {
     }
   }
 
-  // Which axis a track starts flipped in only shows where it unflips.
-  curves = @curves_reflecting(none)
-  axis = unflipped_axis(curves, @tolerance) else return curves
-  if curves[0].reflection == axis { curves } else { @curves_reflecting(axis) }
-}
+  poses = @poses()
+  leader = leader_of(poses)
+  reflection = leading_reflection(poses, leader, @tolerance)
+  from_identity = Approach<n>.from_identity(@tolerance)
+  first = @curve_key(@keys[leader], poses[leader], reflection, from_identity)
 
-// If the curves start with a reflection and lose it, this is the axis that would leave the smallest
-// turn there. The key before that has the same orientation whichever axis it reflects.
-fn unflipped_axis<n>(curves: [CurveKey<n>], tolerance: Tolerance) -> Axis? {
-  unflipped = try curves.find_where(key => key.reflection is none)
-  if unflipped == 0 { return none }
-  before = curves[unflipped - 1]
-  nearest_reflection(
-    reflect(before.rotation.matrix, before.reflection),
-    curves[unflipped].rotation.matrix,
-    tolerance,
-  )
-}
-
-// If the first key that isn't flat is mirrored, it reflects this axis, or else its own.
-fn Track.curves_reflecting(self, axis: Axis?) -> List<CurveKey<n>> {
-  claim if succeeds {
-    result.size == @keys.size and every i, values in result { @is_true_to(@keys[i], values) }
-  }
-
-  claim if succeeds {
-    every i in 1..@keys.size {
-      if @is_mirrored(@keys[i - 1]) and @is_mirrored(@keys[i]) {
-        result[i].reflection == result[i - 1].reflection
-      }
-    }
-  }
-
-  // A flat key fits too many answers to lead the others.
-  leader = @keys.find_where(key => key.transform.handedness(@tolerance) != :flat) else 0
-  var curves =
-    List.filled(@keys.size, @follow(@keys[leader], axis, Approach<n>.from_identity(@tolerance)))
+  var curves = List.filled(@keys.size, first)
   for i in leader + 1..@keys.size {
     invariant every j in leader..i { @is_true_to(@keys[j], curves[j]) }
     invariant every j in leader + 1..i {
@@ -82,8 +56,7 @@ fn Track.curves_reflecting(self, axis: Axis?) -> List<CurveKey<n>> {
       }
     }
 
-    approach = Approach.from_neighbor(curves[i - 1], :later, @blends[i - 1].motion, @tolerance)
-    curves[i] = @follow(@keys[i], curves[i - 1].reflection, approach)
+    curves[i] = @follow(i, poses[i], curves[i - 1], :later)
   }
 
   spec after_leader = curves
@@ -91,11 +64,65 @@ fn Track.curves_reflecting(self, axis: Axis?) -> List<CurveKey<n>> {
     invariant every j in i..@keys.size { @is_true_to(@keys[j], curves[j]) }
     invariant every j in leader..@keys.size { identical(curves[j], after_leader[j]) }
 
-    approach = Approach.from_neighbor(curves[i + 1], :earlier, @blends[i].motion, @tolerance)
-    curves[i] = @follow(@keys[i], curves[i + 1].reflection, approach)
+    curves[i] = @follow(i, poses[i], curves[i + 1], :earlier)
   }
 
   curves
+}
+
+// Returns the values of key i, which is just later or just earlier than its neighbor.
+fn Track.follow(self, i: Int, pose: Pose<n>, neighbor: CurveKey<n>, order: Order) -> CurveKey<n> {
+  require if order == :later { 0 < i < @keys.size } else { 0 <= i < @blends.size }
+  proved require @is_pose_of(@keys[i], pose)
+
+  claim if succeeds { @is_true_to(@keys[i], result) }
+  claim if succeeds and @is_mirrored(@keys[i]) and neighbor.reflection is not none {
+    result.reflection == neighbor.reflection
+  }
+
+  blend = @blends[if order == :later { i - 1 } else { i }]
+  approach = Approach.from_neighbor(neighbor, order, blend.motion, @tolerance)
+  @curve_key(@keys[i], pose, pose.reflection_beside(neighbor, @tolerance), approach)
+}
+
+fn Track.curve_key(
+  self,
+  key: Keyframe<n>,
+  pose: Pose<n>,
+  reflection: Axis?,
+  approach: Approach<n>,
+) -> CurveKey<n> {
+  claim if succeeds {
+    identical((result.time, result.stretch, result.shear), (key.time, pose.stretch, pose.shear))
+      and identical((result.position, result.pivot), (key.transform.apply(@pivot), @pivot))
+      and result.reflection == reflection
+  }
+
+  position = key.transform.apply(@pivot)
+  if not algebra.is_finite(position) { fail NotFinite {} }
+
+  rotation = rotations.from_matrix(reflect(pose.orientation, reflection))
+  factors = Factors {
+    shift: [0.0; n],
+    rotation,
+    reflection,
+    stretch: pose.stretch,
+    shear: pose.shear,
+  }
+
+  unedited = key.transform.euler_form(factors, approach)
+  CurveKey {
+    time: key.time,
+    position,
+    reflection,
+    stretch: pose.stretch,
+    shear: pose.shear,
+    angles: unedited.angles,
+    quaternion: approach.quaternion_for(rotation),
+    pivot: @pivot,
+    own_rotation: rotation,
+    unedited,
+  }
 }
 
 spec fn Track.is_mirrored(self, key: Keyframe<n>) -> Bool {
@@ -125,71 +152,4 @@ pub fn CurveKey.compose(self) -> Transform<n> fails NotFinite {
 
   linear = factors.compose().linear
   Transform.new(linear, algebra.subtract(@position, algebra.apply(linear, @pivot)))
-}
-
-// `axis` is the reflection that the key takes if it can.
-fn Track.follow(self, key: Keyframe<n>, axis: Axis?, approach: Approach<n>) -> CurveKey<n> {
-  claim if succeeds { @is_true_to(key, result) }
-  claim if succeeds and @is_mirrored(key) and axis is not none { result.reflection == axis }
-
-  position = key.transform.apply(@pivot)
-  if not algebra.is_finite(position) { fail NotFinite {} }
-
-  factors = key.transform.factors(@tolerance).oriented_like(axis, approach)
-  unedited = key.transform.euler_form(factors, approach)
-  CurveKey {
-    time: key.time,
-    position,
-    reflection: factors.reflection,
-    stretch: factors.stretch,
-    shear: factors.shear,
-    angles: unedited.angles,
-    quaternion: approach.quaternion_for(factors.rotation),
-    pivot: @pivot,
-    rotation: factors.rotation,
-    unedited,
-  }
-}
-
-// Returns factors with the same product, whose reflection and rotation follow the neighbor's.
-fn Factors.oriented_like(take self, axis: Axis?, approach: Approach<n>) -> Factors<n> {
-  var orientation = reflect(@rotation.matrix, @reflection)
-  if @flattening is not none {
-    @reflection = axis
-    orientation = turn_lost_axes(orientation, @stretch, reflect(approach.rotation, @reflection))
-  } else if @reflection is not none {
-    @reflection = axis else nearest_reflection(orientation, approach.rotation, approach.tolerance)
-  }
-
-  @rotation = rotations.from_matrix(reflect(orientation, @reflection))
-  self
-}
-
-// Returns the axis whose reflection leaves a mirrored orientation nearest to a rotation.
-fn nearest_reflection<n>(
-  orientation: Matrix<n>,
-  rotation: Matrix<n>,
-  tolerance: Tolerance,
-) -> Axis {
-  require 2 <= n <= 3
-
-  best_reflection(algebra.multiply(algebra.transpose(rotation), orientation), tolerance)
-}
-
-// An axis with no stretch may point anywhere, so this brings those nearest to the reference's.
-fn turn_lost_axes<n>(
-  orientation: Matrix<n>,
-  stretch: Vector<n>,
-  reference: Matrix<n>,
-) -> Matrix<n> {
-  require 2 <= n <= 3
-
-  var axes = List<Vector<n>>(), directions = List<Vector<n>>()
-  for i, axis in algebra.identity<n>() {
-    if stretch[i] == 0.0 { continue }
-    axes.push(axis)
-    directions.push(algebra.column(orientation, i))
-  }
-
-  frames.orthogonal_map(axes, directions, reference)
 }

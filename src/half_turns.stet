@@ -70,7 +70,7 @@ fn Approach.from_neighbor(
   tolerance: Tolerance,
 ) -> Approach<n> {
   Approach {
-    rotation: neighbor.rotation.matrix,
+    rotation: neighbor.own_rotation.matrix,
     angles: neighbor.angles,
     quaternion: neighbor.quaternion,
     order,
