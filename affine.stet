@@ -8,13 +8,14 @@ pub module
 must only panic explicitly
 
 part src/angles, src/blend, src/classes, src/curves, src/ease, src/factors, src/fixed_set
-part src/flatness, src/half_turns, src/polar, src/poses, src/track, src/turned_scale
+part src/flatness, src/half_turns, src/overshoot, src/polar, src/poses, src/track
+part src/turned_scale
 
 import math { pi, tau }
 import ./src/algebra { matrix_by, vector_by, without_negative_zero }
 import ./src/frames
 import ./src/rotations
-import ./src/singular_values { PrincipalAxis, principal_axes }
+import ./src/singular_values { PrincipalAxis, principal_axes, signed_axes, with_stretches }
 
 pub type Vector<n> = [F64; n]
 pub type Matrix<n> = [[F64; n]; n]

@@ -37,9 +37,13 @@ type Motion<n> {
   end_stretch: Matrix<n>,
   start_orientation: Matrix<n>,
   turn: Turn,
-  // How thin a direction may get beyond the ends. It's none if either of them is flat.
-  least_stretch: F64?,
+  ends: Ends,
 } where 2 <= n <= 3
+
+type Ends =
+  | either_flat
+  // This holds how thin a direction may get beyond them.
+  | both_solid(F64)
 
 // A flat end is neither mirrored nor unmirrored, so it blends with anything.
 pub fn Blend.new(
@@ -89,6 +93,11 @@ pub fn Blend.at(self, fraction: F64) -> Transform<n> fails FractionOutOfRange | 
   }
 
   if not (0.0 <= fraction <= 1.0) { fail FractionOutOfRange { fraction } }
+  @frame_between(fraction)
+}
+
+// The fraction is from 0 to 1. The motion would round the ends, so they're returned as they are.
+inline fn Blend.frame_between(self, fraction: F64) -> Transform<n> {
   if fraction == 0.0 { return @start }
   if fraction == 1.0 { return @end }
   @frame(fraction)
@@ -129,11 +138,6 @@ fn motion_between<n>(start: Analysis<n>, end: Analysis<n>, tolerance: Tolerance)
   reference = reference_orientation(start, end, tolerance)
   (from, to) = (start.orientation(reference), end.orientation(reference))
   var start_stretch = start.without_orientation(from), end_stretch = end.without_orientation(to)
-  var least_stretch: F64? = none
-  if not start.is_flat() and not end.is_flat() {
-    least_stretch = min(start.least_stretch(), end.least_stretch())
-  }
-
   if not start.is_flat() or not end.is_flat() {
     for i in 0..n {
       start_stretch[i][i] += underflow_margin
@@ -141,12 +145,18 @@ fn motion_between<n>(start: Analysis<n>, end: Analysis<n>, tolerance: Tolerance)
     }
   }
 
+  ends: Ends = if start.is_flat() or end.is_flat() {
+    :either_flat
+  } else {
+    :both_solid(min(start.least_stretch(), end.least_stretch()))
+  }
+
   Motion {
     start_stretch,
     end_stretch,
     start_orientation: from,
     turn: turn_between(from, to, tolerance),
-    least_stretch,
+    ends,
   }
 }
 
@@ -192,5 +202,3 @@ fn Motion.orientation_at(self, fraction: F64) -> Matrix<n> {
 fn Motion.stretch_at(self, fraction: F64) -> Matrix<n> {
   algebra.mix_matrices(@start_stretch, @end_stretch, fraction)
 }
-
-fn Motion.has_flat_end(self) -> Bool { @least_stretch is none }

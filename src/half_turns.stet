@@ -74,7 +74,7 @@ fn Approach.from_neighbor(
     angles: neighbor.angles,
     quaternion: neighbor.quaternion,
     order,
-    played: if motion.has_flat_end() { none } else { motion.turn },
+    played: if motion.ends is :either_flat { none } else { motion.turn },
     tolerance,
   }
 }

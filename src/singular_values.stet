@@ -102,3 +102,27 @@ fn Column.without_noise(self) -> Column<n> {
 
   Column { ..self, image: [0.0; n] }
 }
+
+// Returns the axes of a symmetric matrix whose entries are at most 1, from the most stretched down.
+// One that it reverses has a negative stretch.
+pub fn signed_axes<n>(matrix: Matrix<n>) -> List<PrincipalAxis<n>> {
+  // Adding this to every stretch makes them all positive, and moves no axis.
+  lift = 4.0
+  var lifted = algebra.matrix_by<n>((i, j) => (matrix[i][j] + matrix[j][i]) / 2.0)
+  for i in 0..n { lifted[i][i] += lift }
+
+  var axes = principal_axes(lifted)
+  for edit axis in axes { axis.stretch -= lift }
+  axes
+}
+
+// Returns the symmetric matrix that has these axes, with a new stretch in place of each one's own.
+pub fn with_stretches<n>(axes: [PrincipalAxis<n>], replacement: fn(F64) -> F64) -> Matrix<n> {
+  var sum = [[0.0; n]; n]
+  for axis in axes {
+    image = algebra.scale(axis.input, replacement(axis.stretch))
+    algebra.add_outer_product(edit sum, image, axis.input)
+  }
+
+  sum
+}

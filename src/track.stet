@@ -190,7 +190,10 @@ pub fn Track.at(self, time: F64) -> Transform<n> fails NotFinite {
 
   blend = @blends[next - 1]
   progress = latest.ease.progress(fraction)
-  blend.at(progress) catch FractionOutOfRange(_) { blend.frame_beyond(progress, @tolerance) }
+
+  // An ease can overshoot a key, or wind up before one, where a blend on its own has no frame.
+  if not (0.0 <= progress <= 1.0) { return blend.frame_beyond(progress, @tolerance) }
+  blend.frame_between(progress)
 }
 
 fn fraction_passed(time: F64, start: F64, end: F64) -> F64 {
