@@ -8,8 +8,8 @@ pub module
 must only panic explicitly
 
 part src/angles, src/blend, src/classes, src/curves, src/ease, src/factors, src/fixed_set
-part src/flatness, src/half_turns, src/overshoot, src/polar, src/poses, src/track
-part src/turned_scale
+part src/flatness, src/gimbal_lock, src/half_turns, src/orientation, src/overshoot, src/polar
+part src/poses, src/track, src/turned_scale
 
 import math { pi, tau }
 import ./src/algebra { matrix_by, vector_by, without_negative_zero }

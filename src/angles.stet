@@ -1,4 +1,4 @@
-// Chooses the angles of a key or of a transform's factors, among the many that give its rotation.
+// Chooses the angles of a key in a track's curves, among the many that give its rotation.
 
 part of affine
 
@@ -6,92 +6,41 @@ part of affine
 // them.
 pub type Angles<n> = [F64; n * (n - 1) / 2]
 
-// Angles, and the rotation that they stand for. After many turns an angle has too few digits left
-// to restore a key within a fine tolerance, so the rotation is kept too.
-data EulerForm<n> { angles: Angles<n>, rotation: Rotation<n> }
-
 fn in_space<n>(angles: Angles<n>) -> Vector<3> {
   require 2 <= n <= 3
 
   if n == 2 { [0.0, 0.0, angles[0]] } else { vector_by<3>(i => angles[i]) }
 }
 
-fn rotation_by<n>(angles: Angles<n>) -> Rotation<n> fails NotFinite {
+fn angles_of<n>(rotation: Rotation<n>) -> Angles<n> {
+  euler_angles = rotation.euler_angles()
+  vector_by<n * (n - 1) / 2>(i => if n == 2 { euler_angles[2] } else { euler_angles[i] })
+}
+
+// The rotation keeps the Euler angles that it was made from.
+fn rotation_by<n>(euler_angles: Vector<3>) -> Rotation<n> fails NotFinite {
   require 2 <= n <= 3
 
-  rotation = Rotation<3>.from_euler_angles(in_space<n>(angles)) catch _ { fail NotFinite {} }
-  rotations.from_matrix(matrix_by<n>((i, j) => rotation.matrix[i][j]))
+  spatial = Rotation<3>.from_euler_angles(euler_angles) catch _ { fail NotFinite {} }
+  rotation = rotations.from_matrix(matrix_by<n>((i, j) => spatial.matrix[i][j]))
+  rotations.with_angles(rotation, euler_angles)
 }
 
-// Chooses the angles for these factors of the transform.
-fn Transform.euler_form(self, factors: Factors<n>, approach: Approach<n>) -> EulerForm<n> {
-  rotation = factors.rotation
-  if n == 3 {
-    at_lock = @at_gimbal_lock(rotation, approach.angles[2], approach.tolerance, other => {
-      Factors { ..factors, rotation: other }.compose()
-    })
-
-    if at_lock is some(locked) {
-      angles = approach.the_played_way(approach.the_short_way(locked.angles))
-      return EulerForm { ..locked, angles }
-    }
+// Chooses the angles of a key that's this shape, turned by its own rotation. Returns the rotation
+// that they stand for, which keeps them.
+fn Approach.choose_angles(
+  self,
+  key: Transform<n>,
+  shape: Shape<n>,
+  own: Rotation<n>,
+) -> Rotation<n> {
+  neighbor_z = in_space<n>(@angles)[2]
+  (rotation, nearest) = match key.locked_rotation(own, shape, neighbor_z, @tolerance) {
+    some(locked) => (locked, @the_short_way(angles_of(locked)))
+    none => (own, @nearest_angles(own))
   }
 
-  EulerForm { angles: approach.the_played_way(approach.nearest_angles(rotation)), rotation }
-}
-
-// Returns the same rotation, whose Euler angles have a z of 0 if the transform is at gimbal lock.
-fn Transform.settle_gimbal_lock(
-  self,
-  rotation: Rotation<n>,
-  tolerance: Tolerance,
-  compose_with: fn(Rotation<n>) -> Transform<n> fails NotFinite,
-) -> Rotation<n> {
-  if n == 2 { return rotation }
-  locked = @at_gimbal_lock(rotation, 0.0, tolerance, compose_with) else return rotation
-
-  // A y that's past a quarter turn is out of range, and the lock itself restores the transform too.
-  y = locked.angles[1].clamp(-pi / 2.0, pi / 2.0)
-  rotations.locked(rotation, [locked.angles[0], y, 0.0])
-}
-
-// Returns angles with this z, if the transform is within the tolerance of gimbal lock. That's
-// judged on the matrix and not on the y angle, since noise turns a needle much further than a ball.
-// `compose_with` multiplies the transform's factors together, with another rotation for this one.
-fn Transform.at_gimbal_lock(
-  self,
-  rotation: Rotation<n>,
-  z: F64,
-  tolerance: Tolerance,
-  compose_with: fn(Rotation<n>) -> Transform<n> fails NotFinite,
-) -> EulerForm<n>? {
-  require n == 3
-
-  // A line could be spun into lock from any distance without moving, but that isn't noise.
-  cos_y = rotation.matrix[0][0].hypot(rotation.matrix[1][0])
-  if cos_y > tolerance.sqrt() { return none }
-
-  analysis = @analyze(tolerance)
-  allowed = (tolerance * analysis.largest_stretch()).ldexp(analysis.exponent) + underflow_margin
-  [x, y, _] = rotations.euler_angles_with_z(rotation, z)
-  exact_lock = try @restoring_form([x, (pi / 2.0).copysign(y), z], allowed, compose_with)
-  @restoring_form([x, y, z], allowed, compose_with) else exact_lock
-}
-
-// Returns none unless the factors still restore the transform, once they're given these angles.
-fn Transform.restoring_form(
-  self,
-  euler_angles: Vector<3>,
-  allowed: F64,
-  compose_with: fn(Rotation<n>) -> Transform<n> fails NotFinite,
-) -> EulerForm<n>? {
-  require n == 3
-
-  angles = vector_by<n * (n - 1) / 2>(i => euler_angles[i])
-  rotation = rotation_by<n>(angles)
-  restored = compose_with(rotation) catch _ { return none }
-  error = algebra.largest_entry(matrix_by<n>((i, j) => restored.linear[i][j] - @linear[i][j]))
-  if error <= allowed { EulerForm { angles, rotation } } else { none }
+  rotations.with_angles(rotation, in_space<n>(@the_played_way(nearest)))
 }
 
 // Returns the rotation's angles that have the least sum of squared differences from the neighbor's.

@@ -18,12 +18,21 @@ pub type CurveKey<n> {
   // The rotation that was found in the key. The quaternion stands for it, and a neighbor follows
   // it.
   own_rotation: Rotation<n>,
-  // The angles before any edit, and the rotation that they stand for. That's the key's own, except
-  // at gimbal lock, where the angles leave out its noise.
-  unedited: EulerForm<n>,
+  // The rotation that the angles stood for before any edit, which keeps those angles. Its matrix is
+  // the key's own, except at gimbal lock, where it's made from the angles and leaves out the noise.
+  unedited: Rotation<n>,
 } where 2 <= n <= 3
 
-pub CurveKey is Equal
+pub CurveKey<n> is Equal {
+  // Rotations are equal whatever angles they keep, but `compose` goes by the unedited ones.
+  fn equals(self, other: CurveKey<n>) -> Bool {
+    (@time, @position, @pivot) == (other.time, other.position, other.pivot)
+      and (@reflection, @stretch, @shear) == (other.reflection, other.stretch, other.shear)
+      and (@angles, @quaternion) == (other.angles, other.quaternion)
+      and (@own_rotation, @unedited) == (other.own_rotation, other.unedited)
+      and angles_of(@unedited) == angles_of(other.unedited)
+  }
+}
 
 // Returns the values of each key, in order. Fails only if a stretch or a position is too large for
 // an F64.
@@ -102,22 +111,15 @@ fn Track.curve_key(
   if not algebra.is_finite(position) { fail NotFinite {} }
 
   rotation = rotations.from_matrix(reflect(pose.orientation, reflection))
-  factors = Factors {
-    shift: [0.0; n],
-    rotation,
-    reflection,
-    stretch: pose.stretch,
-    shear: pose.shear,
-  }
-
-  unedited = key.transform.euler_form(factors, approach)
+  shape = Shape { stretch: sheared_stretch(pose.stretch, pose.shear), reflection }
+  unedited = approach.choose_angles(key.transform, shape, rotation)
   CurveKey {
     time: key.time,
     position,
     reflection,
     stretch: pose.stretch,
     shear: pose.shear,
-    angles: unedited.angles,
+    angles: angles_of(unedited),
     quaternion: approach.quaternion_for(rotation),
     pivot: @pivot,
     own_rotation: rotation,
@@ -141,15 +143,10 @@ spec fn Track.is_true_to(self, key: Keyframe<n>, values: CurveKey<n>) -> Bool {
 // Multiplies the values together, about the track's pivot. They may have been edited to any finite
 // values.
 pub fn CurveKey.compose(self) -> Transform<n> fails NotFinite {
-  rotation = if @angles == @unedited.angles { @unedited.rotation } else { rotation_by<n>(@angles) }
-  factors = Factors {
-    shift: [0.0; n],
-    rotation,
-    reflection: @reflection,
-    stretch: @stretch,
-    shear: @shear,
-  }
-
-  linear = factors.compose().linear
+  // After many turns, an angle has too few digits left to restore a key within a fine tolerance.
+  is_edited = @angles != angles_of(@unedited)
+  rotation = if is_edited { rotation_by<n>(in_space<n>(@angles)) } else { @unedited }
+  shape = Shape { stretch: sheared_stretch(@stretch, @shear), reflection: @reflection }
+  linear = shape.turned_by(rotation)
   Transform.new(linear, algebra.subtract(@position, algebra.apply(linear, @pivot)))
 }

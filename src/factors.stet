@@ -56,15 +56,13 @@ pub fn Transform.factors(self, tolerance: Tolerance = default_tolerance) -> Fact
   var shear = [0.0; n * (n - 1) / 2]
   if unsheared is none { shear = analysis.shear(turned_scale.orientation, stretch) }
 
-  (rotation, reflection) =
-    split_reflection(turned_scale.orientation, analysis.handedness(), tolerance)
-  found = Factors { shift: @shift, rotation, reflection, stretch, shear }
-  settled = @settle_gimbal_lock(
-    rotation,
+  (rotation, reflection) = @split_orientation(
+    sheared_stretch(stretch, shear),
+    turned_scale.orientation,
+    analysis.handedness(),
     tolerance,
-    other => Factors { ..found, rotation: other }.compose(),
   )
-  Factors { ..found, rotation: settled, flattening: analysis.flattening() }
+  Factors { shift: @shift, rotation, reflection, stretch, shear, flattening: analysis.flattening() }
 }
 
 // Gives each axis the part of its column that's at right angles to the columns before it.
@@ -156,13 +154,21 @@ pub fn Factors.compose(self) -> Transform<n> fails NotFinite {
 
   claim if succeeds { result.shift == @shift }
 
-  var shape = [[0.0; n]; n]
+  shape = Shape { stretch: sheared_stretch(@stretch, @shear), reflection: @reflection }
+  Transform.new(shape.turned_by(@rotation), @shift)
+}
+
+// Returns the matrix that shears, and then stretches.
+fn sheared_stretch<n>(stretch: Vector<n>, shear: [F64; n * (n - 1) / 2]) -> Matrix<n> {
+  require 2 <= n <= 3
+
+  var matrix = [[0.0; n]; n]
   for i in 0..n {
-    shape[i][i] = @stretch[i]
-    for j in i + 1..n { shape[i][j] = @stretch[i] * @shear[shear_index(i, j)] }
+    matrix[i][i] = stretch[i]
+    for j in i + 1..n { matrix[i][j] = stretch[i] * shear[shear_index(i, j)] }
   }
 
-  Transform.new(algebra.multiply(reflect(@rotation.matrix, @reflection), shape), @shift)
+  matrix
 }
 
 const smallest_positive = 5e-324

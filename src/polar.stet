@@ -2,8 +2,6 @@
 
 part of affine
 
-pub type Axis = x | y | z
-
 // A point is stretched, reflected, rotated and shifted, in that order.
 pub data Polar<n> {
   shift: Vector<n>,
@@ -28,11 +26,10 @@ pub fn Transform.polar(self, tolerance: Tolerance = default_tolerance) -> Polar<
 
   analysis = @analyze(tolerance)
   orientation = analysis.orientation(algebra.identity<n>())
-  (rotation, reflection) = split_reflection(orientation, analysis.handedness(), tolerance)
-  found = Polar { shift: @shift, rotation, reflection, stretch: analysis.symmetric_stretch() }
-  settled =
-    @settle_gimbal_lock(rotation, tolerance, other => Polar { ..found, rotation: other }.compose())
-  Polar { ..found, rotation: settled, flattening: analysis.flattening() }
+  stretch = analysis.symmetric_stretch()
+  (rotation, reflection) =
+    @split_orientation(stretch, orientation, analysis.handedness(), tolerance)
+  Polar { shift: @shift, rotation, reflection, stretch, flattening: analysis.flattening() }
 }
 
 spec fn is_symmetric<n>(matrix: Matrix<n>) -> Bool {
@@ -47,7 +44,8 @@ pub fn Polar.compose(self) -> Transform<n> fails NotFinite {
 
   claim if succeeds { result.shift == @shift }
 
-  Transform.new(algebra.multiply(reflect(@rotation.matrix, @reflection), @stretch), @shift)
+  shape = Shape { stretch: @stretch, reflection: @reflection }
+  Transform.new(shape.turned_by(@rotation), @shift)
 }
 
 // Returns the polar rotation and reflection as one matrix. A flat map has many, and gets the
@@ -79,45 +77,4 @@ fn Analysis.symmetric_stretch(self) -> Matrix<n> {
   }
 
   matrix_by<n>((i, j) => sum[min(i, j)][max(i, j)])
-}
-
-fn split_reflection<n>(
-  orientation: Matrix<n>,
-  handedness: Handedness,
-  tolerance: Tolerance,
-) -> (Rotation<n>, Axis?) {
-  require 2 <= n <= 3
-
-  if handedness != :mirrored { return (rotations.from_matrix(orientation), none) }
-  axis = best_reflection(orientation, tolerance)
-  (rotations.from_matrix(reflect(orientation, axis)), axis)
-}
-
-// Any axis can carry an orthogonal matrix's reflection. This is the one that leaves the smallest
-// rotation, so that a plain flip of y comes back as just that. Those within the tolerance of it
-// tie, and the first wins.
-fn best_reflection<n>(orientation: Matrix<n>, tolerance: Tolerance) -> Axis {
-  require 2 <= n <= 3
-
-  // The angles are slow to find. They differ by at least as much as these diagonal entries do, so
-  // a clear lead here is no tie.
-  reversals = vector_by<n>(i => -orientation[i][i])
-  leader = algebra.best_axis(reversals)
-  if reversals.count(other => other >= reversals[leader] - 2.0 * tolerance) == 1 {
-    return Axis.all[leader]
-  }
-
-  angles = vector_by<n>(i => rotations.from_matrix(reflect(orientation, Axis.all[i])).angle().abs())
-  for i in 0..n - 1 {
-    if angles.all(other => angles[i] <= other + tolerance) { return Axis.all[i] }
-  }
-
-  Axis.all[n - 1]
-}
-
-// Returns the map that reflects first, and then applies the matrix. The plane lies at z = 0, so
-// negating z leaves it alone.
-fn reflect<n>(matrix: Matrix<n>, reflection: Axis?) -> Matrix<n> {
-  axis = reflection else return matrix
-  matrix_by<n>((i, j) => if j == Int(axis) { -matrix[i][j] } else { matrix[i][j] })
 }

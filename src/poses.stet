@@ -97,14 +97,3 @@ fn Pose.reflection_beside(self, neighbor: CurveKey<n>, tolerance: Tolerance) -> 
       else nearest_reflection(@orientation, neighbor.own_rotation.matrix, tolerance)
   }
 }
-
-// Returns the axis whose reflection leaves a mirrored orientation nearest to a rotation.
-fn nearest_reflection<n>(
-  orientation: Matrix<n>,
-  rotation: Matrix<n>,
-  tolerance: Tolerance,
-) -> Axis {
-  require 2 <= n <= 3
-
-  best_reflection(algebra.multiply(algebra.transpose(rotation), orientation), tolerance)
-}

@@ -6,9 +6,9 @@ import ./algebra { Matrix, Vector, matrix_by, vector_by, without_negative_zero }
 // The matrix is what's stored, so that a quarter turn that was found in a transform stays exact.
 pub type Rotation<n> {
   pub readonly matrix: Matrix<n>,
-  // The Euler angles of one that was found at gimbal lock. The matrix alone can't show how much of
-  // it is noise.
-  locked_angles: Vector<3>? = none,
+  // What `euler_angles` gives, where the matrix alone can't settle it. It doesn't show how much of
+  // it is noise at gimbal lock, or how many turns a curve has made.
+  chosen_angles: Vector<3>? = none,
 } where 2 <= n <= 3
 
 pub Rotation<n> is Equal {
@@ -36,8 +36,8 @@ pub fn from_matrix<n>(matrix: Matrix<n>) -> Rotation<n> {
 }
 
 // This trusts that the angles give the rotation, apart from noise.
-pub fn locked<n>(rotation: Rotation<n>, angles: Vector<3>) -> Rotation<n> {
-  Rotation { ..rotation, locked_angles: vector_by<3>(i => without_negative_zero(angles[i])) }
+pub fn with_angles<n>(rotation: Rotation<n>, angles: Vector<3>) -> Rotation<n> {
+  Rotation { ..rotation, chosen_angles: angles }
 }
 
 // Returns the matrix that turns about a unit axis, by Rodrigues' formula.
@@ -106,7 +106,7 @@ pub fn Rotation.axis(self) -> Vector<3> {
 // that range, x and z turn about the same line (gimbal lock), and z is given as 0. For a rotation
 // from `factors` or `polar`, that's judged at their tolerance.
 pub fn Rotation.euler_angles(self) -> Vector<3> {
-  if @locked_angles is some(angles) { return angles }
+  if @chosen_angles is some(angles) { return angles }
   m = @matrix_in_space()
   cos_y = m[0][0].hypot(m[1][0])
   z = if cos_y < 1e-14 { 0.0 } else { m[1][0].atan2(m[0][0]) }
