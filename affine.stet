@@ -12,13 +12,18 @@ part src/flatness, src/gimbal_lock, src/half_turns, src/orientation, src/oversho
 part src/poses, src/track, src/turned_scale
 
 import math { pi, tau }
-import ./src/algebra { matrix_by, vector_by, without_negative_zero }
+import ./src/algebra { PerPair, matrix_by, per_pair_by, vector_by, without_negative_zero }
 import ./src/frames
 import ./src/rotations
 import ./src/singular_values { PrincipalAxis, principal_axes, signed_axes, with_stretches }
+import ./src/underflow { smallest_positive, underflow_margin }
 
-pub type Vector<n> = [F64; n]
-pub type Matrix<n> = [[F64; n]; n]
+// An array of n F64s.
+pub type Vector<n> = algebra.Vector<n>
+
+// An array of n rows, each of which is a vector.
+pub type Matrix<n> = algebra.Matrix<n>
+
 pub type Rotation<n> = rotations.Rotation<n>
 pub type NotARotation = rotations.NotARotation
 

@@ -6,11 +6,16 @@ pub type Vector<n> = [F64; n]
 // A matrix is its rows.
 pub type Matrix<n> = [[F64; n]; n]
 
+// A number for each pair of axes, which makes one in the plane and three in space.
+pub type PerPair<n> = [F64; n * (n - 1) / 2]
+
 pub inline fn vector_by<n>(component: fn(Int) -> F64) -> Vector<n> {
   var vector = [0.0; n]
   for i in 0..n { vector[i] = component(i) }
   vector
 }
+
+pub inline fn per_pair_by<n>(number: fn(Int) -> F64) -> PerPair<n> { vector_by(number) }
 
 pub inline fn matrix_by<n>(entry: fn(Int, Int) -> F64) -> Matrix<n> {
   var matrix = [[0.0; n]; n]

@@ -4,7 +4,7 @@ part of affine
 
 // This is [angle] in the plane. In space it's [x, y, z], as `Rotation.from_euler_angles` takes
 // them.
-pub type Angles<n> = [F64; n * (n - 1) / 2]
+pub type Angles<n> = PerPair<n>
 
 fn in_space<n>(angles: Angles<n>) -> Vector<3> {
   require 2 <= n <= 3
@@ -14,7 +14,7 @@ fn in_space<n>(angles: Angles<n>) -> Vector<3> {
 
 fn angles_of<n>(rotation: Rotation<n>) -> Angles<n> {
   euler_angles = rotation.euler_angles()
-  vector_by<n * (n - 1) / 2>(i => if n == 2 { euler_angles[2] } else { euler_angles[i] })
+  per_pair_by<n>(i => if n == 2 { euler_angles[2] } else { euler_angles[i] })
 }
 
 // The rotation keeps the Euler angles that it was made from.

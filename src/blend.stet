@@ -130,10 +130,6 @@ fn Motion.undoing_turn(self, linear: Matrix<n>, fraction: F64) -> Matrix<n> {
   algebra.multiply(matrix_by<n>((i, j) => identity[i][j] - turn[i][j]), linear)
 }
 
-// Near underflow, rounding can take up to nine times `smallest_positive` off a frame's thinnest
-// stretch, and so reverse it. Adding this makes up for that, and changes no number over 1e-306.
-const underflow_margin = 10 * smallest_positive
-
 fn motion_between<n>(start: Analysis<n>, end: Analysis<n>, tolerance: Tolerance) -> Motion<n> {
   reference = reference_orientation(start, end, tolerance)
   (from, to) = (start.orientation(reference), end.orientation(reference))

@@ -10,7 +10,7 @@ pub type CurveKey<n> {
   pub position: Vector<n>,
   pub reflection: Axis?,
   pub stretch: Vector<n>,
-  pub shear: [F64; n * (n - 1) / 2],
+  pub shear: Shear<n>,
   pub angles: Angles<n>,
   // The order is x, y, z, w. Editing the angles doesn't change it.
   pub readonly quaternion: Vector<4>,

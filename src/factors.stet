@@ -2,6 +2,9 @@
 
 part of affine
 
+// This is [xy] in the plane and [xy, xz, yz] in space, where xy is how much of y is added to x.
+pub type Shear<n> = PerPair<n>
+
 // A point is sheared, stretched, reflected, rotated and shifted, in that order. With the stretch
 // before the shear, some flat matrices, such as [[1, 1], [0, 0]], would have no factors.
 pub data Factors<n> {
@@ -11,8 +14,7 @@ pub data Factors<n> {
   reflection: Axis?,
   // `factors` gives a zero for each lost direction, and positive numbers for the rest.
   stretch: Vector<n>,
-  // This is [xy] in the plane and [xy, xz, yz] in space, where xy is how much of y is added to x.
-  shear: [F64; n * (n - 1) / 2],
+  shear: Shear<n>,
   // What a flat transform lost. `compose` doesn't read it.
   flattening: Flattening<n>? = none,
 }
@@ -53,7 +55,7 @@ pub fn Transform.factors(self, tolerance: Tolerance = default_tolerance) -> Fact
     }
   }
 
-  var shear = [0.0; n * (n - 1) / 2]
+  var shear = per_pair_by<n>(_ => 0.0)
   if unsheared is none { shear = analysis.shear(turned_scale.orientation, stretch) }
 
   (rotation, reflection) = @split_orientation(
@@ -92,8 +94,8 @@ fn Analysis.gram_schmidt(self) -> TurnedScale<n> {
 
 // Returns what Gram-Schmidt left out. `stretch` is at the transform's own scale, since near
 // underflow each shear has to be relative to the rounded value.
-fn Analysis.shear(self, orientation: Matrix<n>, stretch: Vector<n>) -> [F64; n * (n - 1) / 2] {
-  var shear = [0.0; n * (n - 1) / 2]
+fn Analysis.shear(self, orientation: Matrix<n>, stretch: Vector<n>) -> Shear<n> {
+  var shear = per_pair_by<n>(_ => 0.0)
   for i in 0..n {
     if stretch[i] == 0.0 { continue }
     for j in i + 1..n {
@@ -159,7 +161,7 @@ pub fn Factors.compose(self) -> Transform<n> fails NotFinite {
 }
 
 // Returns the matrix that shears, and then stretches.
-fn sheared_stretch<n>(stretch: Vector<n>, shear: [F64; n * (n - 1) / 2]) -> Matrix<n> {
+fn sheared_stretch<n>(stretch: Vector<n>, shear: Shear<n>) -> Matrix<n> {
   require 2 <= n <= 3
 
   var matrix = [[0.0; n]; n]
@@ -170,8 +172,6 @@ fn sheared_stretch<n>(stretch: Vector<n>, shear: [F64; n * (n - 1) / 2]) -> Matr
 
   matrix
 }
-
-const smallest_positive = 5e-324
 
 fn shear_index(row: Int, column: Int) -> Int {
   require 0 <= row < column <= 2

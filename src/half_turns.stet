@@ -54,7 +54,7 @@ fn Approach.from_identity(tolerance: Tolerance) -> Approach<n> {
 
   Approach {
     rotation: algebra.identity<n>(),
-    angles: [0.0; n * (n - 1) / 2],
+    angles: per_pair_by<n>(_ => 0.0),
     quaternion: [0, 0, 0, 1],
     order: :later,
     played: none,
@@ -107,7 +107,7 @@ fn Approach.blended_to(self, rotation: Rotation<n>) -> Vector<4> {
 fn Approach.the_short_way(self, angles: [F64]) -> Angles<n> {
   require angles.size == @angles.size
 
-  vector_by<n * (n - 1) / 2>(i => {
+  per_pair_by<n>(i => {
     // A half turn is an increase, even from an angle whose rounding is more than the tolerance.
     largest_increase = pi + @tolerance + 4.0 * F64.epsilon() * @angles[i].abs()
     increase = @order.sign * (angles[i] - @angles[i])

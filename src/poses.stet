@@ -4,12 +4,8 @@
 part of affine
 
 // A key's factors, with the rotation and the reflection as one matrix.
-type Pose<n> {
-  handedness: Handedness,
-  orientation: Matrix<n>,
-  stretch: Vector<n>,
-  shear: [F64; n * (n - 1) / 2],
-} where 2 <= n <= 3
+type Pose<n> { handedness: Handedness, orientation: Matrix<n>, stretch: Vector<n>, shear: Shear<n> }
+  where 2 <= n <= 3
 
 // Returns each key's pose. A flat key faces as nearly as it can the way that its neighbor does.
 fn Track.poses(self) -> List<Pose<n>> {
