@@ -1,10 +1,9 @@
 import affine { CurveKey, Matrix, NotFinite, Track, Transform, Vector }
 import math { pi, tau }
 import random { Rng }
-import ./plain { diagonal, is_near, is_near_matrix, product, turn_by_angles, turned_scale }
+import ./helpers { reflection_matrix }
+import ./plain { diagonal, is_near, is_near_matrix, product, turn_by_angles, turned, turned_scale }
 import ./samples { keyframes }
-
-fn turned(degrees: Vector<3>) -> Matrix<3> { turn_by_angles<3>(degrees.map(x => x.to_radians())) }
 
 // The expected angles are in degrees, and those of all the keys are in one list.
 fn expect_angles<n>(track: Track<n>, expected: [F64], error: F64 = 1e-11) {
@@ -176,7 +175,7 @@ fn expect_multiplied_back<n>(edit rng: Rng, track: Track<n>) {
 
 // This follows README.md, so that `curves` and `compose` can't agree on a mistake.
 fn multiplied<n>(key: CurveKey<n>) -> Matrix<n> {
-  reflection = plain.reflection<n>(key.reflection.map(axis => Int(axis)))
+  reflection = reflection_matrix<n>(key.reflection)
   shape = product(reflection, plain.stretched_shear(key.stretch, key.shear))
   product(turn_by_angles<n>(key.angles), shape)
 }

@@ -1,19 +1,12 @@
 import affine {
-  Blend, FractionOutOfRange, Matrix, NotFinite, OppositeHandedness, Rotation, Tolerance, Transform,
+  Blend, FractionOutOfRange, NotFinite, OppositeHandedness, Rotation, Tolerance, Transform,
 }
 import math { pi }
 import random { Rng }
 import ./exact
+import ./helpers { halfway }
 import ./plain { diagonal, is_near_matrix, product, turn }
 import ./samples { Entry }
-
-fn halfway<n>(
-  start: Matrix<n>,
-  end: Matrix<n>,
-  tolerance: Tolerance = affine.default_tolerance,
-) -> Matrix<n> {
-  Blend(Transform(start), Transform(end), tolerance).at(0.5).linear
-}
 
 test "halfway to a half turn is a quarter turn, where the average is zero" {
   expect is_near_matrix(halfway([[1, 0], [0, 1]], [[-1, 0], [0, -1]]), turn(pi / 2))

@@ -1,5 +1,5 @@
-import affine { Axis, CurveKey, Keyframe, Matrix, NotFinite, Track, Transform, Vector }
-import math { pi }
+import affine { Axis, CurveKey, Matrix, NotFinite, Track, Vector }
+import ./helpers { reflection_matrix }
 import ./plain {
   diagonal, dot, is_near, is_near_matrix, product, transpose, turn_about, turn_by_quaternion,
   turned_scale,
@@ -80,10 +80,7 @@ fn expect_own_values<n>(track: Track<n>) {
 }
 
 fn orientation<n>(key: CurveKey<n>) -> Matrix<n> {
-  product(
-    turn_by_quaternion<n>(key.quaternion),
-    plain.reflection<n>(key.reflection.map(axis => Int(axis))),
-  )
+  product(turn_by_quaternion<n>(key.quaternion), reflection_matrix<n>(key.reflection))
 }
 
 test "each key's reflection, rotation and quaternion follow its neighbor's" (seed: u64) {

@@ -5,6 +5,7 @@ import affine {
 import math { pi }
 import random { Rng }
 import ./exact
+import ./helpers { place }
 import ./plain { along, diagonal, is_near, is_near_matrix, product, turn_about, turned_scale }
 import ./samples { Entry, pick }
 
@@ -232,10 +233,6 @@ fn expect_followed<n>(edit rng: Rng, motion: KnownMotion<n>) {
     on_path = along(place(start, pivot), place(end, pivot), progress)
     expect is_near(place(frame, pivot), on_path, 1e-11)
   }
-}
-
-fn place<n>(transform: Transform<n>, point: Vector<n>) -> Vector<n> {
-  plain.shifted_image(transform.linear, transform.shift, point)
 }
 
 test "any stored shape that winds up from nothing, or overshoots it, is exactly a point" (

@@ -1,6 +1,7 @@
 import affine { Factors, Matrix, NotFinite, Rotation, Tolerance, Transform }
 import math { pi }
 import random
+import ./helpers { reflection_matrix }
 import ./plain { diagonal, is_near, is_near_matrix, product }
 import ./samples { Entry }
 
@@ -137,7 +138,7 @@ fn is_square_to_longer<n>(factors: Factors<n>, i: Int, size: F64) -> Bool {
 
 // This follows README.md, so that `factors` and `compose` can't agree on a mistake.
 fn multiplied<n>(factors: Factors<n>) -> Matrix<n> {
-  reflection = plain.reflection<n>(factors.reflection.map(axis => Int(axis)))
+  reflection = reflection_matrix<n>(factors.reflection)
   product(factors.rotation.matrix, product(reflection, stretched_shear(factors)))
 }
 

@@ -39,7 +39,7 @@ test "a shape that only flips along one of its own axes gets no turn, however it
 
 fn expect_no_turn<n>(edit rng: Rng, storage: Storage, tolerance: Tolerance) {
   (turn, axis) = (samples.rotation<n>(edit rng), rng.below(n))
-  shear = samples.vector_from<n * (n - 1) / 2>(edit rng, [0, 0, 0.5])
+  shear = samples.per_pair_from<n>(edit rng, [0, 0, 0.5])
   poses = List.filled_by(8, _ => {
     var stretch = samples.vector_from<n>(edit rng, [1, 2])
     stretch[axis] *= pick(edit rng, [-1, 0, 1])

@@ -1,12 +1,11 @@
 // Which way a track's curves go round a half turn. half_turns.tests has the way that blends go.
 
-import affine { Matrix, Track, Transform, Vector, f32_tolerance }
+import affine { Matrix, Track, Transform, f32_tolerance }
 import math { pi }
 import random { Rng }
-import ./plain { along, is_near, is_near_matrix, product, transpose, turn_by_angles }
+import ./helpers { reflection_matrix }
+import ./plain { along, is_near, is_near_matrix, product, transpose, turn_by_angles, turned }
 import ./samples { Storage, keyframes, pick }
-
-fn turned(degrees: Vector<3>) -> Matrix<3> { turn_by_angles<3>(degrees.map(x => x.to_radians())) }
 
 fn in_degrees<n>(take angles: [F64; n]) -> [F64; n] {
   for edit angle in angles { angle = angle.to_degrees() }
@@ -77,7 +76,7 @@ test "halfway through any half turn, the other way round would be further from t
 // and so may the shape, which can be thin, sheared, steep or mirrored.
 fn half_turns<n>(edit rng: Rng, storage: Storage) -> List<Matrix<n>> {
   starts = [0, 89, 90, -90, 360 * rng.float(), 360 * rng.float(), 360 * rng.float()]
-  var degrees = samples.vector_from<n * (n - 1) / 2>(edit rng, starts)
+  var degrees = samples.per_pair_from<n>(edit rng, starts)
   mirror = plain.reflection<n>(if rng.below(2) == 0 { none } else { rng.below(n) })
   List.filled_by(8, _ => {
     half = rng.below(degrees.size)
@@ -87,7 +86,7 @@ fn half_turns<n>(edit rng: Rng, storage: Storage) -> List<Matrix<n>> {
     }
 
     stretch = samples.vector_from<n>(edit rng, [0.05, 1, 2])
-    shear = samples.vector_from<n * (n - 1) / 2>(edit rng, [0, 0, 0.5, -0.5])
+    shear = samples.per_pair_from<n>(edit rng, [0, 0, 0.5, -0.5])
     shape = product(mirror, plain.stretched_shear(stretch, shear))
     storage.matrix(product(turn_by_angles<n>(degrees.map(x => x.to_radians())), shape))
   })
@@ -123,7 +122,7 @@ fn expect_track_followed<n>(track: Track<n>) {
 
 fn orientation<n>(transform: Transform<n>, tolerance: F64) -> Matrix<n> {
   polar = transform.polar(tolerance)
-  product(polar.rotation.matrix, plain.reflection<n>(polar.reflection.map(axis => Int(axis))))
+  product(polar.rotation.matrix, reflection_matrix<n>(polar.reflection))
 }
 
 fn is_nearer<n>(chosen: Matrix<n>, rival: Matrix<n>, target: Matrix<n>) -> Bool {

@@ -1,16 +1,9 @@
 import affine { Blend, Matrix, Tolerance, Transform, Vector, default_tolerance, f32_tolerance }
 import math { pi }
 import random { Rng }
+import ./helpers { halfway }
 import ./plain { diagonal, is_near_matrix, product, turn, turn_about }
 import ./samples { Storage, pick }
-
-fn halfway<n>(
-  start: Matrix<n>,
-  end: Matrix<n>,
-  tolerance: Tolerance = default_tolerance,
-) -> Matrix<n> {
-  Blend(Transform(start), Transform(end), tolerance).at(0.5).linear
-}
 
 test "a sheared shape makes a half turn counterclockwise, there and back" {
   expect is_near_matrix(halfway([[2, 1], [0, 1]], [[-2, -1], [0, -1]]), [[0, -1], [2, 1]])

@@ -1,9 +1,9 @@
 // Draws whole motions, and expects the blend of each one's ends to retrace it.
 
-import affine { Blend, Matrix, Tolerance, Transform, Vector }
+import affine { Blend, Matrix, Transform, Vector }
 import math { pi }
 import random { Rng }
-import ./plain { diagonal, image, is_near, is_near_matrix, product }
+import ./plain { along, diagonal, image, is_near, is_near_matrix, product }
 import ./samples { Storage, pick }
 
 // A shape that's stretched, oriented, turned by part of the angle, and shifted.
@@ -18,16 +18,11 @@ data Motion<n> {
 fn Motion.pose(self, fraction: F64, storage: Storage = :as_f64) -> Transform<n> {
   var stretch = [[0.0; n]; n]
   for i in 0..n {
-    stretch[i] = between(@stretches.0[i], @stretches.1[i], fraction)
+    stretch[i] = along(@stretches.0[i], @stretches.1[i], fraction)
   }
 
   linear = product(plain.turn_about<n>(@axis, @angle * fraction), product(@orientation, stretch))
-  Transform(storage.matrix(linear), storage.vector(between(@shifts.0, @shifts.1, fraction)))
-}
-
-fn between<n>(take from: Vector<n>, to: Vector<n>, fraction: F64) -> Vector<n> {
-  for i in 0..n { from[i] += (to[i] - from[i]) * fraction }
-  from
+  Transform(storage.matrix(linear), storage.vector(along(@shifts.0, @shifts.1, fraction)))
 }
 
 // Stretches along the first few rows of `axes`, and loses the rest.

@@ -1,6 +1,7 @@
-import affine { Blend, NotFinite, Transform, Vector }
+import affine { Blend, NotFinite, Transform }
 import math { pi }
 import random { Rng }
+import ./helpers { place }
 import ./plain { diagonal, is_near, is_near_matrix, turn, turn_about }
 import ./samples { pick }
 
@@ -71,8 +72,4 @@ fn expect_straight_lines<n>(edit rng: Rng, matrices: [[[F64; n]; n]]) {
       }
     }
   }
-}
-
-fn place<n>(transform: Transform<n>, point: Vector<n>) -> Vector<n> {
-  plain.shifted_image(transform.linear, transform.shift, point)
 }

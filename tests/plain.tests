@@ -84,6 +84,10 @@ pub fn turn_by_angles<n>(angles: [F64]) -> [[F64; n]; n] {
   total
 }
 
+pub fn turned(degrees: [F64; 3]) -> [[F64; 3]; 3] {
+  turn_by_angles<3>(degrees.map(x => x.to_radians()))
+}
+
 // The order is x, y, z, w.
 pub fn turn_by_quaternion<n>(quaternion: [F64; 4]) -> [[F64; n]; n] {
   [x, y, z, w] = quaternion

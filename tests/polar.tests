@@ -1,7 +1,8 @@
 import affine { Axis, Matrix, NotFinite, Tolerance, Transform, default_tolerance, f32_tolerance }
 import math { pi }
 import random
-import ./plain { diagonal, image, is_near_matrix }
+import ./helpers { reflection_matrix }
+import ./plain { diagonal, is_near_matrix }
 import ./samples { Entry }
 
 test "a shear is a rotation after a symmetric stretch" {
@@ -110,7 +111,7 @@ fn expect_polar<n>(matrix: Matrix<n>, tolerance: Tolerance) {
   expect reverses_no_direction(plain.rescaled(polar.stretch))
 
   // This follows README.md, so that `polar` and `compose` can't agree on a mistake.
-  reflection = plain.reflection<n>(polar.reflection.map(axis => Int(axis)))
+  reflection = reflection_matrix<n>(polar.reflection)
   multiplied = plain.product(polar.rotation.matrix, plain.product(reflection, polar.stretch))
   expect plain.is_restored(
     multiplied,

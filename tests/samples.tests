@@ -98,6 +98,11 @@ pub fn vector_from<n>(edit rng: Rng, choices: [F64]) -> [F64; n] {
   components
 }
 
+// Draws a number for each pair of axes, as a shear or a set of angles has.
+pub fn per_pair_from<n>(edit rng: Rng, choices: [F64]) -> [F64; n * (n - 1) / 2] {
+  vector_from(edit rng, choices)
+}
+
 type Family = small_integers | uniform | near_flat | graded | any_magnitude
 
 fn matrix<n>(edit rng: Rng, family: Family) -> [[F64; n]; n] {
@@ -185,9 +190,9 @@ pub fn blendable_keyframes<n>(
 pub fn poses<n>(edit rng: Rng) -> List<[[F64; n]; n]> {
   List.filled_by(30, _ => {
     choices = [0, pi / 2, -pi / 2, pi, 7 * rng.float(), 7 * rng.float()]
-    turn = plain.turn_by_angles<n>(vector_from<n * (n - 1) / 2>(edit rng, choices))
+    turn = plain.turn_by_angles<n>(per_pair_from<n>(edit rng, choices))
     stretch = vector_from<n>(edit rng, [0, -1, 1, 2])
-    shear = vector_from<n * (n - 1) / 2>(edit rng, [0, 0, 0.5])
+    shear = per_pair_from<n>(edit rng, [0, 0, 0.5])
     product(turn, plain.stretched_shear(stretch, shear))
   })
 }

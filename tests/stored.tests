@@ -144,7 +144,7 @@ test "a tile in any quarter-turned pose reflects the same axis, however it's sto
 }
 
 fn expect_same_reflection<n>(edit rng: Rng) {
-  angles = samples.vector_from<n * (n - 1) / 2>(edit rng, [0, pi / 2, pi, -pi / 2])
+  angles = samples.per_pair_from<n>(edit rng, [0, pi / 2, pi, -pi / 2])
   shape = product(plain.reflection<n>(0), diagonal(samples.vector_from<n>(edit rng, [0.5, 1, 2])))
   pose = product(plain.turn_by_angles<n>(angles), shape)
   expected = Transform(pose).polar().reflection
