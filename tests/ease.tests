@@ -6,6 +6,7 @@ import math { pi }
 import random { Rng }
 import ./exact
 import ./helpers { place }
+import ./known_motion { KnownMotion, Stretch, any_motion }
 import ./plain { along, diagonal, is_near, is_near_matrix, product, turn_about, turned_scale }
 import ./samples { Entry, pick }
 
@@ -150,49 +151,29 @@ test "rounding doesn't carry a gentle ease through a flat key" {
   }
 }
 
-// A motion that's made from its parts, so that a test knows its frame at any progress.
-type KnownMotion<n> {
-  stretch_axes: Matrix<n>,
-  start_stretch: Vector<n>,
-  end_stretch: Vector<n>,
-  orientation: Matrix<n>,
-  turn_axis: Vector<3>,
-  turn_angle: F64,
-}
+// Draws a motion whose ends are stretched by some of these amounts, along the same axes.
+fn on_shared_axes<n>(edit rng: Rng, amounts: [F64]) -> KnownMotion<n> {
+  axes = samples.rotation<n>(edit rng)
+  start = Stretch { axes, amounts: samples.vector_from<n>(edit rng, amounts) }
+  end = Stretch { axes, amounts: samples.vector_from<n>(edit rng, amounts) }
 
-fn any_motion<n>(edit rng: Rng, stretches: [F64]) -> KnownMotion<n> {
-  KnownMotion {
-    stretch_axes: samples.rotation<n>(edit rng),
-    start_stretch: samples.vector_from<n>(edit rng, stretches),
-    end_stretch: samples.vector_from<n>(edit rng, stretches),
-    orientation: samples.with_stretches(edit rng, samples.vector_from<n>(edit rng, [-1, 1])),
-    turn_axis: if n == 2 { [0, 0, pick(edit rng, [-1, 1])] } else { samples.vector<3>(edit rng) },
-    turn_angle: 3.14 * rng.float(),
-  }
-}
-
-fn KnownMotion.at(self, progress: F64) -> Matrix<n> {
-  // A direction that would collapse stops at 1e-5 of the keys' thinnest stretch, which may be 0.
-  thinnest = min(@start_stretch.min() else 0.0, @end_stretch.min() else 0.0)
-  var stretch = along(@start_stretch, @end_stretch, progress)
-  for edit x in stretch { x = max(x, 1e-5 * thinnest) }
-
-  facing = product(turn_about<n>(@turn_axis, @turn_angle * progress), @orientation)
-  product(facing, product(diagonal(stretch), @stretch_axes))
+  // A point or a line in space can't show a turn.
+  angle = if max(start.lost_count(), end.lost_count()) > 1 { 0.0 } else { 3.14 * rng.float() }
+  any_motion(edit rng, start, end, angle)
 }
 
 test "the turn, the stretch and the pivot's path all follow the progress" (seed: u64) {
   var rng = random.new(seed)
-  expect_followed(edit rng, any_motion<2>(edit rng, [1, 1.1, 1.4]))
-  expect_followed(edit rng, any_motion<3>(edit rng, [1, 1.1, 1.4]))
+  expect_followed(edit rng, on_shared_axes<2>(edit rng, [1, 1.1, 1.4]))
+  expect_followed(edit rng, on_shared_axes<3>(edit rng, [1, 1.1, 1.4]))
 }
 
 test "all of the motion but a direction that would collapse still follows the progress" (
   seed: u64,
 ) {
   var rng = random.new(seed)
-  expect_followed(edit rng, any_motion<2>(edit rng, [0.05, 0.3, 1, 3]))
-  expect_followed(edit rng, any_motion<3>(edit rng, [0.05, 0.3, 1, 3]))
+  expect_followed(edit rng, on_shared_axes<2>(edit rng, [0.05, 0.3, 1, 3]))
+  expect_followed(edit rng, on_shared_axes<3>(edit rng, [0.05, 0.3, 1, 3]))
 }
 
 test "beside a flat key, all of the motion but a direction that waits follows the progress" (
@@ -200,33 +181,23 @@ test "beside a flat key, all of the motion but a direction that waits follows th
 ) {
   var rng = random.new(seed)
   for _ in 0..3 {
-    expect_followed(edit rng, any_flat_motion<2>(edit rng))
-    expect_followed(edit rng, any_flat_motion<3>(edit rng))
+    expect_followed(edit rng, on_shared_axes<2>(edit rng, [0, 0, 0.05, 0.3, 1, 3]))
+    expect_followed(edit rng, on_shared_axes<3>(edit rng, [0, 0, 0.05, 0.3, 1, 3]))
   }
-}
-
-fn any_flat_motion<n>(edit rng: Rng) -> KnownMotion<n> {
-  var motion = any_motion<n>(edit rng, [0, 0, 0.05, 0.3, 1, 3])
-  lost = [motion.start_stretch, motion.end_stretch].map(stretch => stretch.count(x => x == 0.0))
-
-  // A point or a line in space can't show a turn, and two flat keys can't show a mirror.
-  if lost.any(count => count > 1) { motion.turn_angle = 0 }
-  if not lost.has(0) { motion.orientation = samples.rotation<n>(edit rng) }
-  motion
 }
 
 fn expect_followed<n>(edit rng: Rng, motion: KnownMotion<n>) {
   (ease, pivot) = (any_ease(edit rng), samples.vector_from<n>(edit rng, [0, 0, 0.3, -2]))
-  start = Transform(motion.at(0), samples.vector<n>(edit rng))
-  end = Transform(motion.at(1), samples.vector<n>(edit rng))
+  (start, end) = (motion.at(0), motion.at(1))
   track = Track(eased(start, end, ease), pivot: pivot)
   expect track.curves() == Track(eased(start, end, Ease(1, 1)), pivot: pivot).curves()
 
   for step in 0..=20 {
     time = F64(step) / 20
     (frame, progress) = (track.at(time), plain.progress(ease.leaving, ease.reaching, time))
-    expect is_near_matrix(frame.linear, motion.at(progress), 1e-11)
-    if motion.at(progress) == diagonal([0.0; n]) and not (-1e-9 < progress < 1 + 1e-9) {
+    expected = motion.at(progress).linear
+    expect is_near_matrix(frame.linear, expected, 1e-11)
+    if expected == diagonal([0.0; n]) and not (-1e-9 < progress < 1 + 1e-9) {
       expect frame.linear == diagonal([0.0; n])
     }
 

@@ -1,72 +1,44 @@
 // Draws whole motions, and expects the blend of each one's ends to retrace it.
 
-import affine { Blend, Matrix, Transform, Vector }
+import affine { Blend, Matrix, Transform }
 import math { pi }
 import random { Rng }
-import ./plain { along, diagonal, image, is_near, is_near_matrix, product }
-import ./samples { Storage, pick }
-
-// A shape that's stretched, oriented, turned by part of the angle, and shifted.
-data Motion<n> {
-  stretches: (Matrix<n>, Matrix<n>),
-  orientation: Matrix<n>,
-  axis: Vector<3>,
-  angle: F64,
-  shifts: (Vector<n>, Vector<n>),
-}
-
-fn Motion.pose(self, fraction: F64, storage: Storage = :as_f64) -> Transform<n> {
-  var stretch = [[0.0; n]; n]
-  for i in 0..n {
-    stretch[i] = along(@stretches.0[i], @stretches.1[i], fraction)
-  }
-
-  linear = product(plain.turn_about<n>(@axis, @angle * fraction), product(@orientation, stretch))
-  Transform(storage.matrix(linear), storage.vector(along(@shifts.0, @shifts.1, fraction)))
-}
+import ./known_motion { KnownMotion, Stretch, any_motion }
+import ./plain { diagonal, image, is_near, is_near_matrix, product }
+import ./samples { pick }
 
 // Stretches along the first few rows of `axes`, and loses the rest.
-fn stretch_along<n>(edit rng: Rng, axes: Matrix<n>, kept_count: Int) -> Matrix<n> {
+fn stretch_along<n>(edit rng: Rng, axes: Matrix<n>, kept_count: Int) -> Stretch<n> {
   var amounts = [0.0; n]
   for i in 0..kept_count { amounts[i] = pick(edit rng, [0.5, 1, 3]) }
-  product(plain.transpose(axes), product(diagonal(amounts), axes))
+  Stretch { axes, amounts }
 }
 
 // Draws a motion whose ends keep this many directions, and are stretched along unrelated axes.
-fn any_motion<n>(edit rng: Rng, first_kept: Int, last_kept: Int) -> Motion<n> {
+fn keeping<n>(edit rng: Rng, first_kept: Int, last_kept: Int) -> KnownMotion<n> {
   require first_kept >= last_kept
 
   (first_axes, last_axes) = (samples.rotation<n>(edit rng), samples.rotation<n>(edit rng))
+  start = stretch_along(edit rng, first_axes, first_kept)
+  end = stretch_along(edit rng, last_axes, last_kept)
 
-  // Two flat ends can't show that they were mirrored.
-  mirror = plain.reflection<n>(if first_kept == n and rng.below(2) == 0 { 0 } else { none })
-  orientation = product(samples.rotation<n>(edit rng), mirror)
-
-  // The smallest turn to a line is about an axis across it, and to a point it's no turn at all.
-  var axis = if n == 2 { [0.0, 0.0, 1.0] } else { samples.rotation<3>(edit rng)[0] }
-  if n == 3 and last_kept == 1 {
-    for i, x in image(orientation, last_axes[1]) { axis[i] = x }
-  }
-
+  // The smallest turn to a point is no turn at all, and to a line it's about an axis across it.
   any_angle = 6 * rng.float() - 3
-  Motion {
-    stretches: (
-      stretch_along(edit rng, first_axes, first_kept),
-      stretch_along(edit rng, last_axes, last_kept),
-    ),
-    orientation,
-    axis,
-    angle: if last_kept == 0 { 0.0 } else { pick(edit rng, [0, 1e-9, 1e-4, any_angle, any_angle]) },
-    shifts: (samples.vector<n>(edit rng), samples.vector<n>(edit rng)),
+  angle = if last_kept == 0 { 0.0 } else { pick(edit rng, [0, 1e-9, 1e-4, any_angle, any_angle]) }
+  var motion = any_motion(edit rng, start, end, angle)
+  if n == 3 and last_kept == 1 {
+    for i, x in image(motion.orientation, last_axes[1]) { motion.axis[i] = x }
   }
+
+  motion
 }
 
-fn expect_retraced<n>(motion: Motion<n>) {
+fn expect_retraced<n>(motion: KnownMotion<n>) {
   for (storage, tolerance) in samples.precisions {
-    (start, end) = (motion.pose(0, storage), motion.pose(1, storage))
+    (start, end) = (motion.at(0, storage), motion.at(1, storage))
     (forward, backward) = (Blend(start, end, tolerance), Blend(end, start, tolerance))
     for fraction in [0.1, 0.5, 0.8] {
-      expected = motion.pose(fraction)
+      expected = motion.at(fraction)
       expect is_same_pose(forward.at(fraction), expected, 100 * storage.noise)
       expect is_same_pose(backward.at(1 - fraction), expected, 100 * storage.noise)
     }
@@ -83,24 +55,24 @@ fn is_same_pose<n>(a: Transform<n>, b: Transform<n>, error: F64) -> Bool {
 
 test "a blend retraces a motion between any two solid shapes" (seed: u64) {
   var rng = random.new(seed)
-  expect_retraced(any_motion<2>(edit rng, 2, 2))
-  expect_retraced(any_motion<3>(edit rng, 3, 3))
+  expect_retraced(keeping<2>(edit rng, 2, 2))
+  expect_retraced(keeping<3>(edit rng, 3, 3))
 }
 
 test "a blend retraces a motion from a solid shape to a sheet, a line or a point" (seed: u64) {
   var rng = random.new(seed)
-  for kept in 0..2 { expect_retraced(any_motion<2>(edit rng, 2, kept)) }
-  for kept in 0..3 { expect_retraced(any_motion<3>(edit rng, 3, kept)) }
+  for kept in 0..2 { expect_retraced(keeping<2>(edit rng, 2, kept)) }
+  for kept in 0..3 { expect_retraced(keeping<3>(edit rng, 3, kept)) }
 }
 
 test "a blend retraces a motion between two flat shapes" (seed: u64) {
   var rng = random.new(seed)
   for (first, last) in [(1, 1), (1, 0), (0, 0)] {
-    expect_retraced(any_motion<2>(edit rng, first, last))
+    expect_retraced(keeping<2>(edit rng, first, last))
   }
 
   for (first, last) in [(2, 2), (2, 1), (2, 0), (1, 0), (0, 0)] {
-    expect_retraced(any_motion<3>(edit rng, first, last))
+    expect_retraced(keeping<3>(edit rng, first, last))
   }
 }
 
@@ -113,8 +85,9 @@ test "a line in space becomes another by the smallest turn that fits both" (seed
   apart = pick(edit rng, [0, pi / 2, 0.2 + 2.7 * rng.float()])
   images_apart = pick(edit rng, [apart, 0.2 + 2.7 * rng.float()])
   last_axes = product(plain.turn_about<3>([0, 0, 1], -apart), axes)
-  expect_retraced(Motion<3> {
-    stretches: (stretch_along(edit rng, axes, 1), stretch_along(edit rng, last_axes, 1)),
+  expect_retraced(KnownMotion<3> {
+    start: stretch_along(edit rng, axes, 1),
+    end: stretch_along(edit rng, last_axes, 1),
     orientation,
     axis: image(orientation, axes[2]),
     angle: images_apart - apart,
