@@ -1,54 +1,19 @@
-import affine { Axis, CurveKey, Matrix, NotFinite, Track, Vector }
+// A track's curve keys as a whole: their own values, their neighbors, editing and multiplying back.
+// Each rule for choosing a value is tested under the name of the part that has it:
+// - poses.tests has reflections and flat keys.
+// - angles.tests has the nearest angles.
+// - half_turns.tests has the way round, and so a quaternion's sign.
+// - gimbal_lock.tests has the angles at gimbal lock.
+
+import affine { CurveKey, Matrix, NotFinite, Track, Transform, Vector }
+import math { pi }
+import random
+import ./curve_checks { expect_multiplied_back }
 import ./helpers { reflection_matrix }
 import ./plain {
-  diagonal, dot, is_near, is_near_matrix, product, transpose, turn_about, turn_by_quaternion,
-  turned_scale,
+  diagonal, dot, is_near, is_near_matrix, product, transpose, turn_by_quaternion, turned,
 }
 import ./samples { keyframes }
-
-fn about_z(degrees: F64) -> Matrix<3> { turn_about<3>([0, 0, 1], degrees.to_radians()) }
-
-test "a sprite that's flipped in x stays so as it turns" {
-  poses = [0.0, 100, 200, 300, 40, 220].map(degrees => turned_scale([-1, 1], degrees))
-  for (storage, tolerance) in samples.precisions {
-    curves = Track(keyframes(poses.map(pose => storage.matrix(pose))), tolerance).curves()
-    expect curves.all(key => key.reflection == :x)
-  }
-}
-
-test "a sprite that flips by way of flat keys doesn't turn" {
-  scales: List<Vector<2>> = [[0, 0], [1, 1], [0, 1], [-1, 1], [-1, 0], [0, 0]]
-  keys = keyframes(scales.map(scale => turned_scale(scale, 130)))
-  for i, key in Track(keys).curves() {
-    expect key.reflection == if i < 3 { none } else { some(Axis.x) }
-    expect is_near_matrix(turn_by_quaternion<2>(key.quaternion), turned_scale([1, 1], 130))
-  }
-
-  alone = keys[3].transform.factors()
-  expect alone.reflection == :y and alone.rotation.angle().to_degrees().is_near(-50, 1e-12)
-}
-
-test "a tie between reflections goes to the first axis" {
-  poses = [turned_scale([1, 1], 20), diagonal([0.0; 2]), turned_scale([1, -1], each(110.0, -70.0))]
-  expect Track(keyframes(poses)).curves()[2].reflection == :x
-}
-
-test "quaternions keep going round" {
-  curves = Track(keyframes([0.0, 120, 240, 0, 180].map(about_z))).curves()
-  expected: List<Vector<4>> = [
-    [0, 0, 0, 1],
-    [0, 0, 0.866025, 0.5],
-    [0, 0, 0.866025, -0.5],
-    [0, 0, 0, -1],
-    [0, 0, -1, 0],
-  ]
-  for i, quaternion in expected { expect is_near(curves[i].quaternion, quaternion, 5e-7) }
-}
-
-test "a quaternion's half turn goes forward in time, even before the leading key" {
-  curves = Track(keyframes([diagonal([-1.0, 0.0]), diagonal([1.0, 1.0])])).curves()
-  expect curves[0].quaternion == [0, 0, -1, 0] and curves[1].quaternion == [0, 0, 0, 1]
-}
 
 test "a stretch or a position that overflows is reported, and the key still plays" {
   huge = F64.max_value()
@@ -117,7 +82,7 @@ fn expect_neighbors_followed<n>(track: Track<n>) {
       expect plain.diagonal_sum(turn).is_near(1 + 2 * turn[kept][kept], 1e-11)
     }
 
-    // Near a half turn between solid keys, half_turn_curves.tests judges the way round.
+    // Near a half turn between solid keys, half_turns.tests judges the way round.
     is_solid_pair = i > leader and hands[i] != :flat and hands[i - 1] != :flat
     if is_solid_pair and plain.angle(turn).to_degrees() > 179 - 1e-7 { continue }
 
@@ -145,4 +110,41 @@ fn goes_the_right_way(earlier: Vector<4>, later: Vector<4>, tolerance: F64) -> B
 
   axis.first_where(x => axis.all(other => other.abs() <= x.abs() + tolerance)) is some(leading)
     and leading > 0.0
+}
+
+test "a key whose factors need all of the tolerance is still restored" {
+  matrix = [[-0.000010000000000000006, 1.0000000000000009e-9], [0.1, 0.0]]
+  restored = Track(keyframes([matrix]), 1e-12).curves()[0].compose()
+  expect plain.is_restored(restored.linear, matrix, 1e-12)
+}
+
+test "a door's edited angle swings it about its hinge" {
+  var keys = keyframes([diagonal([1.0; 3]), diagonal([1.0; 3])])
+  keys[1].transform = Transform(turned([0, 0, 90]), [10, -10, 0])
+  var curves = Track(keys, pivot: [10, 0, 0]).curves()
+  expect curves.all(key => is_near(key.position, [10, 0, 0]))
+
+  curves[1].angles[2] = pi
+  open = curves[1].compose()
+  expect is_near_matrix(open.linear, turned([0, 0, 180])) and is_near(open.shift, [20, 0, 0])
+}
+
+test "values that aren't finite can't be multiplied back" {
+  var key = Track(keyframes([diagonal([0.0; 2])])).curves()[0]
+  bad = each(F64.nan(), F64.infinity())
+  if each(true, false) { key.angles[0] = bad } else { key.position[0] = bad }
+  expect key.compose() fails NotFinite {}
+}
+
+test "a key isn't equal to one that was only edited to have its angles" {
+  still = Track(keyframes(List.filled(5, diagonal([1.0; 2])))).curves()[4]
+  var spun = Track(keyframes([1.0, -1, 1, -1, 1].map(x => diagonal([x; 2])))).curves()[4]
+  spun.angles = still.angles
+  expect spun.quaternion == still.quaternion and spun != still
+}
+
+test "curve values multiply back to their key, and edited ones to what they say" (seed: u64) {
+  var rng = random.new(seed)
+  for track in samples.tracks<2>(seed) { expect_multiplied_back(edit rng, track) }
+  for track in samples.tracks<3>(seed) { expect_multiplied_back(edit rng, track) }
 }

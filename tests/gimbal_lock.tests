@@ -1,10 +1,11 @@
-// The Euler angles of a single transform's factors. angles.tests has those of curves.
+// The Euler angles at gimbal lock: first of a single transform's factors, and then of curves.
 
-import affine { Matrix, Rotation, Tolerance, Track, Transform, f32_tolerance }
+import affine { Matrix, Rotation, Tolerance, Track, Transform, Vector, f32_tolerance }
 import math { pi }
 import random
-import ./plain { diagonal, is_near, product, turn_by_angles }
-import ./samples { pick }
+import ./curve_checks { expect_angles, expect_multiplied_back }
+import ./plain { diagonal, is_near, product, turn_by_angles, turned }
+import ./samples { keyframes, pick }
 
 test "a quarter turn about y that was stored as F32 reads as just that" {
   transform = Transform([[-4.37e-8, 0, 1], [0, 1, 0], [-1, 0, -4.37e-8]])
@@ -69,5 +70,63 @@ fn expect_euler_angles(matrix: Matrix<3>, tolerance: Tolerance) {
   key = Track(samples.keyframes([matrix]), tolerance).curves()[0]
   if key.angles[1].cos().powi(2) <= tolerance {
     expect (angles[2] == 0.0) == (key.angles[2] == 0.0)
+  }
+}
+
+const past_both_locks: [F64; 6] = [60, 90, 120, 210, 270, 300]
+
+test "at gimbal lock, z keeps its neighbor's value" {
+  size = diagonal([each(1.0, 1e300, 1e-318); 3])
+  track = Track(keyframes(past_both_locks.map(y => product(turned([20, y, 30]), size))))
+  error = if size[0][0] < 1 { 0.001 } else { 1e-11 }
+  expect_angles(track, past_both_locks.flat_map(y => [20, y, 30]), error)
+  expect_angles(Track(keyframes([turned([20, 90, 30])])), [-10, 90, 0])
+}
+
+test "noise doesn't hide gimbal lock, even in a sheet or a needle" (seed: u64) {
+  var rng = random.new(seed)
+  cases: List<(Vector<3>, F64)> = [
+    ([1, 1, 1], 0.001),
+    ([0.3, 1, 1], 0.001),
+    ([0.001, 1, 1], 0.001),
+    ([0, 1, 1], 0.001),
+    ([0.01, 0.01, 1], 0.01),
+    ([0.001, 1, 0.001], 0.1),
+  ]
+  for (scale, error) in cases {
+    var poses = past_both_locks.map(y => product(turned([20, y, 30]), diagonal(scale)))
+    for edit pose in poses { pose = samples.with_noise(edit rng, pose) }
+
+    track = Track(keyframes(poses), affine.f32_tolerance)
+    expect_angles(track, past_both_locks.flat_map(y => [20, y, 30]), error)
+    expect_multiplied_back(edit rng, track)
+  }
+}
+
+test "a key that's a few tolerances from gimbal lock has its own z" {
+  keys = keyframes([turned([20, 60, 30]), turned([30, 89.998, 40])])
+  expect_angles(Track(keys, 1e-5), [20, 60, 30, 30, 89.998, 40], 1e-8)
+  expect_angles(Track(keys, 1e-4), [20, 60, 30, 20, 89.998, 30], 1e-4)
+}
+
+test "a line isn't spun into gimbal lock" {
+  keys = keyframes([diagonal([1.0; 3]), product(turned([0, 0, 90]), diagonal([0.0, 1.0, 0.0]))])
+  expect_angles(Track(keys), [0, 0, 0, 0, 0, 90])
+  tilted = keyframes([turned([0, 40, 0]), product(turned([0, 40, 90]), diagonal([0.0, 1.0, 0.0]))])
+  expect_angles(Track(tilted), [0, 40, 0, 0, 40, 90])
+}
+
+test "keys at the edge of gimbal lock multiply back, even if they also lose a shear" (seed: u64) {
+  var rng = random.new(seed)
+  for tolerance in samples.tolerances {
+    poses = List.filled_by(20, _ => {
+      y = samples.pick(edit rng, [-pi / 2, pi / 2]) + 4 * tolerance * (rng.float() - 0.5)
+      stretch = samples.vector_from<3>(edit rng, [0, 0.01, 1, 1, 1])
+      shear = samples.vector_from<3>(edit rng, [0, 0.5, 0.9 * tolerance, -0.49 * tolerance])
+      turn = turn_by_angles<3>([7 * rng.float(), y, 7 * rng.float()])
+      product(turn, plain.stretched_shear(stretch, shear))
+    })
+
+    expect_multiplied_back(edit rng, Track(keyframes(poses), tolerance))
   }
 }

@@ -1,9 +1,11 @@
-// The curves of shapes that flip, by way of a flat key.
+// Which axis a track's curves reflect, and which way a flat key faces, as a shape flips.
 
 import affine { Axis, Tolerance, Track, Vector }
 import math { pi }
 import random { Rng }
-import ./plain { diagonal, is_near, is_near_matrix, product, turn_about, turned_scale }
+import ./plain {
+  diagonal, is_near, is_near_matrix, product, turn_about, turn_by_quaternion, turned_scale,
+}
 import ./samples { Storage, keyframes, pick }
 
 test "a sprite that starts flipped, and only unflips, doesn't turn" {
@@ -91,4 +93,29 @@ test "a sprite that flips in x and unflips in y gets a half turn that it never p
   expect curves.map(key => key.reflection) == [none, none, some(Axis.x), some(Axis.x), none]
   expect curves.map(key => key.angles[0]) == [0, 0, 0, 0, pi]
   expect is_near_matrix(track.at(3.5).linear, diagonal([-1, -0.5]))
+}
+
+test "a sprite that's flipped in x stays so as it turns" {
+  poses = [0.0, 100, 200, 300, 40, 220].map(degrees => turned_scale([-1, 1], degrees))
+  for (storage, tolerance) in samples.precisions {
+    curves = Track(keyframes(poses.map(pose => storage.matrix(pose))), tolerance).curves()
+    expect curves.all(key => key.reflection == :x)
+  }
+}
+
+test "a sprite that flips by way of flat keys doesn't turn" {
+  scales: List<Vector<2>> = [[0, 0], [1, 1], [0, 1], [-1, 1], [-1, 0], [0, 0]]
+  keys = keyframes(scales.map(scale => turned_scale(scale, 130)))
+  for i, key in Track(keys).curves() {
+    expect key.reflection == if i < 3 { none } else { some(Axis.x) }
+    expect is_near_matrix(turn_by_quaternion<2>(key.quaternion), turned_scale([1, 1], 130))
+  }
+
+  alone = keys[3].transform.factors()
+  expect alone.reflection == :y and alone.rotation.angle().to_degrees().is_near(-50, 1e-12)
+}
+
+test "a tie between reflections goes to the first axis" {
+  poses = [turned_scale([1, 1], 20), diagonal([0.0; 2]), turned_scale([1, -1], each(110.0, -70.0))]
+  expect Track(keyframes(poses)).curves()[2].reflection == :x
 }
