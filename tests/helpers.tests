@@ -1,7 +1,9 @@
 // What several test files share, and plain.tests can't hold, since it uses the package.
 
-import affine { Axis, Blend, Matrix, Tolerance, Transform, Vector, default_tolerance }
-import ./plain
+import affine {
+  Axis, Blend, Ease, Keyframe, Matrix, Tolerance, Track, Transform, Vector, default_tolerance,
+}
+import ./plain { diagonal }
 
 pub fn halfway<n>(
   start: Matrix<n>,
@@ -18,4 +20,13 @@ pub fn place<n>(transform: Transform<n>, point: Vector<n>) -> Vector<n> {
 
 pub fn reflection_matrix<n>(reflection: Axis?) -> Matrix<n> {
   plain.reflection<n>(reflection.map(axis => Int(axis)))
+}
+
+// Returns two keys, at the times 0 and 1.
+pub fn eased<n>(start: Transform<n>, end: Transform<n>, ease: Ease) -> List<Keyframe<n>> {
+  [Keyframe { time: 0, transform: start, ease }, Keyframe { time: 1, transform: end }]
+}
+
+pub fn scaling<n>(start: Vector<n>, end: Vector<n>, ease: Ease) -> Track<n> {
+  Track(eased(Transform(diagonal(start)), Transform(diagonal(end)), ease))
 }
