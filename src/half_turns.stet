@@ -86,10 +86,21 @@ const half_turn_reach = pi / 180.0 + 1e-9
 // Returns the rotation's quaternion, whose sign says which way round the curve goes.
 fn Approach.quaternion_for(self, rotation: Rotation<n>) -> Vector<4> {
   quaternion = rotation.quaternion()
-  is_half_turn = algebra.dot(@quaternion, quaternion).abs() <= (half_turn_reach / 2.0).sin()
-  played_sign = if is_half_turn { @played_sign(@quaternion, quaternion) } else { none }
-  sign = played_sign else algebra.dot(quaternion, @blended_to(rotation)).sign()
+  sign = @sign_for(quaternion, rotation)
   vector_by<4>(i => without_negative_zero(sign * quaternion[i]))
+}
+
+fn Approach.sign_for(self, quaternion: Vector<4>, rotation: Rotation<n>) -> F64 {
+  // This is the sine of half the angle by which the turn misses a half turn.
+  nearness = algebra.dot(@quaternion, quaternion)
+  if nearness.abs() <= (half_turn_reach / 2.0).sin()
+      and @played_sign(@quaternion, quaternion) is some(sign) {
+    return sign
+  }
+
+  // Well beyond the tolerance, a blend goes the short way, so there's no need to find its turn.
+  if nearness.abs() > @tolerance { return nearness.sign() }
+  algebra.dot(quaternion, @blended_to(rotation)).sign()
 }
 
 // Returns where a blend of just the two rotations would take the neighbor's quaternion. That's only

@@ -14,20 +14,14 @@ fn Shape.turned_by(self, rotation: Rotation<n>) -> Matrix<n> {
 
 // Returns the rotation and the reflection of a transform that's this stretch, and then this
 // orientation. At gimbal lock, the rotation's Euler angles have a z of 0.
-fn Transform.split_orientation(
+inline fn Transform.split_orientation(
   self,
   stretch: Matrix<n>,
   orientation: Matrix<n>,
   handedness: Handedness,
   tolerance: Tolerance,
 ) -> (Rotation<n>, Axis?) {
-  reflection = if handedness == :mirrored {
-    some(best_reflection(orientation, tolerance))
-  } else {
-    none
-  }
-
-  rotation = rotations.from_matrix(reflect(orientation, reflection))
+  (rotation, reflection) = split_reflection(orientation, handedness, tolerance)
   shape = Shape { stretch, reflection }
   locked = @locked_rotation(rotation, shape, 0.0, tolerance) else return (rotation, reflection)
 
@@ -35,6 +29,18 @@ fn Transform.split_orientation(
   [x, y, z] = locked.euler_angles()
   angles = [x, without_negative_zero(y.clamp(-pi / 2.0, pi / 2.0)), z]
   (rotations.with_angles(rotation, angles), reflection)
+}
+
+fn split_reflection<n>(
+  orientation: Matrix<n>,
+  handedness: Handedness,
+  tolerance: Tolerance,
+) -> (Rotation<n>, Axis?) {
+  require 2 <= n <= 3
+
+  if handedness != :mirrored { return (rotations.from_matrix(orientation), none) }
+  axis = best_reflection(orientation, tolerance)
+  (rotations.from_matrix(reflect(orientation, axis)), axis)
 }
 
 // Any axis can carry an orthogonal matrix's reflection. This is the one that leaves the smallest

@@ -74,7 +74,8 @@ type SplitStretch<n> {
   size: F64,
 }
 
-fn Motion.split_stretch_at(self, progress: F64) -> SplitStretch<n> {
+// As a call, this would slow each frame that uses it by a few percent.
+inline fn Motion.split_stretch_at(self, progress: F64) -> SplitStretch<n> {
   stretch = @stretch_at(progress)
   remnant = algebra.mix_matrices(remnant_of(@start_stretch), remnant_of(@end_stretch), progress)
   size = algebra.largest_entry(stretch) + algebra.largest_entry(remnant) + underflow_margin
