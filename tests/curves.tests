@@ -136,6 +136,19 @@ test "values that aren't finite can't be multiplied back" {
   expect key.compose() fails NotFinite {}
 }
 
+test "a key equals its copy until any one of its values is edited" {
+  key = Track(keyframes([turned([10, 20, 30])])).curves()[0]
+  var edited = List.filled(5, key)
+  expect edited.all(other => other == key)
+
+  edited[0].position[2] = 1
+  edited[1].reflection = :z
+  edited[2].stretch[2] = 2
+  edited[3].shear[2] = 1
+  edited[4].angles[2] = 1
+  expect edited.all(other => other != key)
+}
+
 test "a key isn't equal to one that was only edited to have its angles" {
   still = Track(keyframes(List.filled(5, diagonal([1.0; 2])))).curves()[4]
   var spun = Track(keyframes([1.0, -1, 1, -1, 1].map(x => diagonal([x; 2])))).curves()[4]
